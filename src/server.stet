@@ -1,0 +1,46 @@
+// What a server does with a ticket that reaches it (R8).
+import ./ticket { Kind, Number }
+
+// The highest ticket number that a server has received, or 0 before its first.
+pub type Last = Int where it >= 0
+
+pub type Reaction = ignored | restarting | repeated | alive
+
+pub data Receipt { last: Last, is_up: Bool, reaction: Reaction, sends_done: Bool }
+
+// The receipt function of P2, for a server that is up.
+pub fn receipt(last: Last, kind: Kind, number: Number) -> Receipt {
+  claim (not result.is_up) == (kind == :restart and number > last)
+  claim result.last == max(last, number)
+
+  claim (result.reaction == :ignored) == (number < last)
+  claim (result.reaction == :restarting) == (not result.is_up)
+  claim (result.reaction == :repeated) == (kind == :restart and number == last)
+  claim (result.reaction == :alive) == (kind == :probe and number >= last)
+
+  // A server never reports that it's done as it goes down, or for a ticket that's out of date.
+  claim result.sends_done == (result.is_up and number >= last)
+
+  if number < last {
+    return Receipt { last, is_up: true, reaction: :ignored, sends_done: false }
+  }
+
+  match kind {
+    :restart if number > last => Receipt {
+      last: number,
+      is_up: false,
+      reaction: :restarting,
+      sends_done: false,
+    }
+    :restart => Receipt { last, is_up: true, reaction: :repeated, sends_done: true }
+    :probe => Receipt { last: number, is_up: true, reaction: :alive, sends_done: true }
+  }
+}
+
+// Once a server has received a ticket, no copy of it takes the server down. `later` is the server's
+// last at any time after that, since last never falls.
+pub proof fn a_copy_never_restarts(last: Last, kind: Kind, number: Number, later: Last) {
+  require later >= receipt(last, kind, number).last
+
+  claim receipt(later, kind, number).is_up
+}
