@@ -1,0 +1,127 @@
+// What the coordinator knows: the groups, and each server's open ticket.
+//
+// `members` is the whole truth. The other fields only save searching it, so that an event costs
+// the same however many servers there are, and the type's claims keep them in step with it.
+import ./ticket { Kind, Ticket }
+
+pub data Member { group: Text, ticket: Ticket? = none }
+
+// How many of a group's members there are in all, with no ticket, and with a restart ticket.
+type Tally { size: Int = 0, available: Int = 0, restarting: Int = 0 }
+
+pub type Roster {
+  // By server name. Nothing is removed, so the order is that of the groups and of their lists.
+  pub readonly members: Map<Text, Member> = Map(),
+  tallies: Map<Text, Tally> = Map(),  // by group name
+  holders: Set<Text> = Set(),         // the servers that have an open ticket
+  restarting: Int = 0,                // the open restart tickets of all groups
+}
+  claim every _, member in @members { @tallies.has(member.group) }
+  claim every group, tally in @tallies { tally.size == size_of(@members, group) }
+  claim every group, tally in @tallies { tally.available == available_in(@members, group) }
+  claim every group, tally in @tallies { tally.restarting == restarting_in(@members, group) }
+  claim @restarting == @members.values().count(member => has_restart(member))
+  claim every server: Text {
+    @holders.has(server) == (ticket_in(@members, server) is not none)
+  }
+
+spec fn ticket_in(members: Map<Text, Member>, server: Str) -> Ticket? {
+  (try members.get(server)).ticket
+}
+
+spec fn has_restart(member: Member) -> Bool {
+  member.ticket is some(ticket) and ticket.kind == :restart
+}
+
+spec fn size_of(members: Map<Text, Member>, group: Str) -> Int {
+  members.values().count(member => member.group == group)
+}
+
+spec fn available_in(members: Map<Text, Member>, group: Str) -> Int {
+  members.values().count(member => member.group == group and member.ticket is none)
+}
+
+spec fn restarting_in(members: Map<Text, Member>, group: Str) -> Int {
+  members.values().count(member => member.group == group and has_restart(member))
+}
+
+pub fn Roster.new() -> Roster { Roster {} }
+
+// Returns false, and changes nothing, if a name is taken or a server is listed twice (R2).
+pub fn Roster.add_group(edit self, group: Str, servers: [Text]) -> Bool {
+  claim result or identical(self, old self)
+
+  if @tallies.has(group) or servers.any(server => @members.has(server)) { return false }
+  if Set.of(servers).size < servers.size { return false }
+
+  for server in servers { @add_member(group, server) }
+  true
+}
+
+fn Roster.add_member(edit self, group: Str, server: Str) {
+  require not @members.has(server)
+
+  @members[server] = Member { group }
+  edit tally = @tallies.get_or_insert(group, Tally {})
+  tally.size += 1
+  tally.available += 1
+}
+
+pub fn Roster.open(edit self, server: Str, ticket: Ticket) {
+  require @members.get(server) is some(member) and member.ticket is none
+  claim @members.get(server) == Member { group: (old @members)[server].group, ticket }
+  claim every other: Text {
+    other == server or @members.get(other) == (old @members).get(other)
+  }
+
+  edit member = @members[server]
+  edit tally = @tallies[member.group]
+  member.ticket = ticket
+  tally.available -= 1
+  if ticket.kind == :restart {
+    tally.restarting += 1
+    @restarting += 1
+  }
+
+  @holders.add(server)
+}
+
+// The closing function of P3. Returns whether it closed the server's ticket.
+pub fn Roster.close(edit self, server: Str, number: Int) -> Bool {
+  claim result == (ticket_in(old @members, server) is some(open) and open.number == number)
+  claim if result {
+    @members.get(server) == Member { group: (old @members)[server].group, ticket: none }
+  }
+
+  claim every other: Text {
+    other == server or @members.get(other) == (old @members).get(other)
+  }
+
+  claim result or identical(self, old self)
+
+  edit member = @members.get(server) else return false
+  ticket = member.ticket else return false
+  if ticket.number != number { return false }
+
+  edit tally = @tallies[member.group]
+  member.ticket = none
+  tally.available += 1
+  if ticket.kind == :restart {
+    tally.restarting -= 1
+    @restarting -= 1
+  }
+
+  _ = @holders.swap_remove(server)
+  true
+}
+
+// Returns each open ticket with its server, in ascending order of number.
+pub fn Roster.open_tickets(self) -> List<(Text, Ticket)> {
+  var open = List<(Text, Ticket)>()
+  for server in @holders {
+    open.push((server, @members[server].ticket else panic("a holder has a ticket")))
+  }
+
+  open.sort_by_int(((_, ticket)) => ticket.number)
+  open
+}
