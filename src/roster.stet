@@ -2,7 +2,8 @@
 //
 // `members` is the whole truth. The other fields only save searching it, so that an event costs
 // the same however many servers there are, and the type's claims keep them in step with it.
-import ./ticket { Kind, Ticket }
+import ./refusal { Refusal }
+import ./ticket { Ticket }
 
 pub data Member { group: Text, ticket: Ticket? = none }
 
@@ -65,6 +66,53 @@ fn Roster.add_member(edit self, group: Str, server: Str) {
   edit tally = @tallies.get_or_insert(group, Tally {})
   tally.size += 1
   tally.available += 1
+}
+
+pub type Permission = grant | refuse(Refusal)
+
+// The checks that come before any ticket is opened, whether for a restart or a probe (R4, R5).
+pub fn ticket_permission(is_up: Bool, roster: Roster, server: Str) -> Permission {
+  claim (result == :grant)
+    == (is_up and roster.members.has(server) and ticket_in(roster.members, server) is none)
+
+  if not is_up { return :refuse(:down) }
+  member = roster.members.get(server) else return :refuse(:unknown)
+  if member.ticket is none { :grant } else { :refuse(:pending) }
+}
+
+// The permission function of P1.
+pub fn restart_permission(is_up: Bool, roster: Roster, server: Str) -> Permission {
+  claim result == by_rule_4(is_up, roster.members, server)
+
+  // More than half of the group is still available once this server has gone.
+  claim if result == :grant {
+    group = roster.members[server].group
+    2 * (available_in(roster.members, group) - 1) > size_of(roster.members, group)
+  }
+
+  if ticket_permission(is_up, roster, server) is :refuse(reason) { return :refuse(reason) }
+  tally = roster.tallies[roster.members[server].group]
+  if roster.restarting > tally.restarting { return :refuse(:busy) }
+
+  // The server has no ticket, so it's one of those that the tally counts as available.
+  if tally.available - 1 < tally.size / 2 + 1 { return :refuse(:quorum) }
+  :grant
+}
+
+// R4 in the spec's own terms, from the members alone.
+spec fn by_rule_4(is_up: Bool, members: Map<Text, Member>, server: Str) -> Permission {
+  if not is_up { return :refuse(:down) }
+  member = members.get(server) else return :refuse(:unknown)
+  if member.ticket is not none { return :refuse(:pending) }
+  if any _, other in members { other.group != member.group and has_restart(other) } {
+    return :refuse(:busy)
+  }
+
+  fellows = members.count((name, other) => {
+    name != server and other.group == member.group and other.ticket is none
+  })
+
+  if fellows < size_of(members, member.group) / 2 + 1 { :refuse(:quorum) } else { :grant }
 }
 
 pub fn Roster.open(edit self, server: Str, ticket: Ticket) {
