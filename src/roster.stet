@@ -30,7 +30,7 @@ spec fn ticket_in(members: Map<Text, Member>, server: Str) -> Ticket? {
   (try members.get(server)).ticket
 }
 
-spec fn has_restart(member: Member) -> Bool {
+pub spec fn has_restart(member: Member) -> Bool {
   member.ticket is some(ticket) and ticket.kind == :restart
 }
 

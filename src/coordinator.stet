@@ -1,0 +1,73 @@
+// The coordinator, C, which opens and closes tickets. A crash loses none of its state (R1).
+import ./refusal { Refusal }
+import ./roster { Permission, Roster, restart_permission, ticket_permission }
+import ./ticket { Kind, Number, Ticket }
+
+pub type Coordinator {
+  pub readonly is_up: Bool = true,
+  pub readonly next: Number = 1,
+  pub readonly roster: Roster,
+}
+  // Open restart tickets belong to at most one group (P4).
+  claim every _, a in @roster.members {
+    every _, b in @roster.members {
+      if roster.has_restart(a) and roster.has_restart(b) { a.group == b.group }
+    }
+  }
+
+pub fn Coordinator.new() -> Coordinator { Coordinator { roster: Roster() } }
+
+pub fn Coordinator.add_group(edit self, group: Str, servers: [Text]) {
+  claim if fails { identical(self, old self) }
+
+  if not @is_up { fail Refusal.down }
+  if not @roster.add_group(group, servers) { fail Refusal.exists }
+}
+
+// Opens a ticket for a restart (R4) or a probe (R5).
+pub fn Coordinator.open_ticket(edit self, server: Str, kind: Kind) -> Ticket {
+  claim if kind == :restart {
+    succeeds == (restart_permission(old @is_up, old @roster, server) == :grant)
+  }
+
+  claim if succeeds {
+    result == Ticket { kind, number: old @next }
+      and @next == old @next + 1
+      and @roster.members[server].ticket == result
+  }
+
+  claim if fails { identical(self, old self) }
+
+  permission = match kind {
+    :restart => restart_permission(@is_up, @roster, server)
+    :probe => ticket_permission(@is_up, @roster, server)
+  }
+
+  if permission is :refuse(reason) { fail reason }
+
+  opened = Ticket { kind, number: @next }
+  @roster.open(server, opened)
+  @next += 1
+  opened
+}
+
+// Returns whether this closed the server's ticket (R9).
+pub fn Coordinator.receive_done(edit self, server: Str, number: Number) -> Bool {
+  @roster.close(server, number)
+}
+
+// Returns the tickets that a tick or a boot sends again, in order (R6).
+pub fn Coordinator.tickets_to_resend(self) -> List<(Text, Ticket)> {
+  if not @is_up { fail Refusal.down }
+  @roster.open_tickets()
+}
+
+pub fn Coordinator.crash(edit self) {
+  if not @is_up { fail Refusal.down }
+  @is_up = false
+}
+
+pub fn Coordinator.boot(edit self) {
+  if @is_up { fail Refusal.up }
+  @is_up = true
+}
