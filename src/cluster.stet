@@ -1,0 +1,153 @@
+// Simulates the coordinator, the servers and the network between them, one event at a time.
+import ./coordinator { Coordinator }
+import ./event { Event, MessageId, Node }
+import ./network { Message, Network }
+import ./refusal { Refusal }
+import ./server { Last, Reaction, receipt }
+import ./ticket { Kind, Number, Ticket }
+
+// A server's real state, which the coordinator never sees (R13).
+pub data Server { is_up: Bool = true, is_cut: Bool = false, last: Last = 0 }
+
+pub type Cluster {
+  pub readonly coordinator: Coordinator,
+  pub readonly servers: Map<Text, Server>,
+  pub readonly network: Network,
+}
+
+pub type Answer =
+  | ok
+  | opened(Ticket)
+  | held
+  | lost
+  | received(Reaction, Number)  // by a server
+  | closed(Number)
+  | stale_done
+  | down
+  | up
+  | state
+
+pub data Reply { answer: Answer, sent: List<Message> = [] }
+
+pub fn Cluster.new() -> Cluster {
+  Cluster { coordinator: Coordinator(), servers: Map(), network: Network() }
+}
+
+// Fails with a Refusal if the event is refused.
+pub fn Cluster.apply(edit self, event: Event) -> Reply {
+  claim if fails { identical(self, old self) }
+
+  match event {
+    :group(name, servers) => @add_group(name, servers)
+    :restart(name) => @open_ticket(name, :restart)
+    :probe(name) => @open_ticket(name, :probe)
+    :tick => Reply { answer: :ok, sent: @resend_tickets() }
+    :deliver(id) => @deliver(id)
+    :duplicate(id) => @duplicate(id)
+    :drop(id) => @drop_message(id)
+    :crash(node) => @crash(node)
+    :boot(node) => @boot(node)
+    :cut(name) => @cut(name)
+    :heal(name) => @heal(name)
+    :show => Reply { answer: :state }
+  }
+}
+
+fn Cluster.add_group(edit self, group: Str, names: [Text]) -> Reply {
+  @coordinator.add_group(group, names)
+  for name in names { @servers[name] = Server {} }
+  Reply { answer: :ok }
+}
+
+fn Cluster.open_ticket(edit self, name: Str, kind: Kind) -> Reply {
+  opened = @coordinator.open_ticket(name, kind)
+  Reply { answer: :opened(opened), sent: [@network.send(name, :request(opened))] }
+}
+
+fn Cluster.resend_tickets(edit self) -> List<Message> {
+  @coordinator.tickets_to_resend().map(((name, open)) => @network.send(name, :request(open)))
+}
+
+fn Cluster.deliver(edit self, id: MessageId) -> Reply {
+  message = @network.find(id)
+  if @servers[message.server].is_cut { return Reply { answer: :held } }
+
+  @network.remove(message)
+  match message.body {
+    :request(request) => @deliver_request(message.server, request)
+    :done(number) => Reply { answer: @deliver_done(message.server, number) }
+  }
+}
+
+fn Cluster.deliver_request(edit self, name: Str, request: Ticket) -> Reply {
+  edit recipient = @servers[name]
+  if not recipient.is_up { return Reply { answer: :lost } }
+
+  outcome = receipt(recipient.last, request.kind, request.number)
+  recipient.last = outcome.last
+  recipient.is_up = outcome.is_up
+
+  var reply = Reply { answer: :received(outcome.reaction, request.number) }
+  if outcome.sends_done { reply.sent.push(@network.send(name, :done(request.number))) }
+  reply
+}
+
+fn Cluster.deliver_done(edit self, name: Str, number: Number) -> Answer {
+  if not @coordinator.is_up { return :lost }
+  if @coordinator.receive_done(name, number) { :closed(number) } else { :stale_done }
+}
+
+fn Cluster.duplicate(edit self, id: MessageId) -> Reply {
+  original = @network.find(id)
+  Reply { answer: :ok, sent: [@network.send(original.server, original.body)] }
+}
+
+fn Cluster.drop_message(edit self, id: MessageId) -> Reply {
+  @network.remove(@network.find(id))
+  Reply { answer: :ok }
+}
+
+fn Cluster.crash(edit self, node: Node) -> Reply {
+  match node {
+    :coordinator => @coordinator.crash()
+    :server(name) => {
+      edit target = @servers.get(name) else fail Refusal.unknown
+      if not target.is_up { fail Refusal.down }
+      target.is_up = false
+    }
+  }
+
+  Reply { answer: :down }
+}
+
+fn Cluster.boot(edit self, node: Node) -> Reply {
+  var reply = Reply { answer: :up }
+  match node {
+    :coordinator => {
+      @coordinator.boot()
+      reply.sent = @resend_tickets()
+    }
+    :server(name) => {
+      edit target = @servers.get(name) else fail Refusal.unknown
+      if target.is_up { fail Refusal.up }
+      target.is_up = true
+      if target.last > 0 { reply.sent.push(@network.send(name, :done(target.last))) }
+    }
+  }
+
+  reply
+}
+
+fn Cluster.cut(edit self, name: Str) -> Reply {
+  edit target = @servers.get(name) else fail Refusal.unknown
+  if target.is_cut { fail Refusal.cut }
+  target.is_cut = true
+  Reply { answer: :ok }
+}
+
+fn Cluster.heal(edit self, name: Str) -> Reply {
+  edit target = @servers.get(name) else fail Refusal.unknown
+  if not target.is_cut { fail Refusal.whole }
+  target.is_cut = false
+  Reply { answer: :ok }
+}
