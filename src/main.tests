@@ -1,0 +1,230 @@
+// These tests run the real main on a simulated machine.
+import server/scenarios { CommandResult, becomes_true, run_command, start_command }
+
+fn with_tool(scene: fn()) { scenarios.run(main, autostart: false, scene) }
+
+// In a transcript, the lines that begin with "> " are the input, and the others are the output.
+fn expect_transcript(transcript: Str) {
+  var input = "", stdout = ""
+  for line in transcript.lines() {
+    if line.strip_prefix("> ") is some(typed) {
+      input.add("{typed}\n")
+    } else {
+      stdout.add("{line}\n")
+    }
+  }
+
+  with_tool(() => {
+    expect run_command("", input: input) == CommandResult { stdout }
+  })
+}
+
+test "a second restart waits for the first one's done" with scenarios {
+  expect_transcript("""
+    > group g a b c
+    ok
+    > restart a
+    granted 1
+    send m1 C a restart 1
+    > restart b
+    refused quorum
+    > deliver m1
+    restarting 1
+    > boot a
+    up
+    send m2 a C done 1
+    > deliver m2
+    closed 1
+    > restart b
+    granted 2
+    send m3 C b restart 2
+    > show
+    C up next 3
+    g a up linked last 1 open none
+    g b up linked last 0 open restart 2
+    g c up linked last 0 open none
+    m3 C b restart 2
+    """)
+}
+
+test "a group of five permits two restarts, and keeps other groups waiting" with scenarios {
+  expect_transcript("""
+    > group g a b c d e
+    ok
+    > group h x y z
+    ok
+    > restart a
+    granted 1
+    send m1 C a restart 1
+    > restart b
+    granted 2
+    send m2 C b restart 2
+    > restart c
+    refused quorum
+    > restart a
+    refused pending
+    > restart x
+    refused busy
+    > restart q
+    refused unknown
+    """)
+}
+
+test "a copied permission doesn't restart a server again" with scenarios {
+  expect_transcript("""
+    > group g a b c
+    ok
+    > restart a
+    granted 1
+    send m1 C a restart 1
+    > copy m1
+    ok
+    send m2 C a restart 1
+    > deliver m1
+    restarting 1
+    > boot a
+    up
+    send m3 a C done 1
+    > deliver m2
+    repeated 1
+    send m4 a C done 1
+    > deliver m3
+    closed 1
+    > deliver m4
+    ignored
+    > show
+    C up next 2
+    g a up linked last 1 open none
+    g b up linked last 0 open none
+    g c up linked last 0 open none
+    """)
+}
+
+test "a dropped permission is resent by a boot or a tick" with scenarios {
+  expect_transcript("""
+    > group g a b c
+    ok
+    > restart a
+    granted 1
+    send m1 C a restart 1
+    > drop m1
+    ok
+    > crash C
+    down
+    > restart b
+    refused down
+    > tick
+    refused down
+    > boot C
+    up
+    send m2 C a restart 1
+    > restart b
+    refused quorum
+    > tick
+    ok
+    send m3 C a restart 1
+    > deliver m1
+    refused unknown
+    """)
+}
+
+test "a probed server is unavailable until it answers" with scenarios {
+  expect_transcript("""
+    > group g a b c
+    ok
+    > crash c
+    down
+    > probe c
+    probing 1
+    send m1 C c probe 1
+    > restart a
+    refused quorum
+    > deliver m1
+    lost
+    > boot c
+    up
+    > tick
+    ok
+    send m2 C c probe 1
+    > cut c
+    ok
+    > deliver m2
+    held
+    > heal c
+    ok
+    > deliver m2
+    alive 1
+    send m3 c C done 1
+    > deliver m3
+    closed 1
+    > restart a
+    granted 2
+    send m4 C a restart 2
+    """)
+}
+
+test "refusals change nothing" with scenarios {
+  expect_transcript("""
+    > group g a b
+    ok
+    > restart a
+    refused quorum
+    > group g x
+    refused exists
+    > group h x x
+    refused exists
+    > boot a
+    refused up
+    > heal a
+    refused whole
+    > crash q
+    refused unknown
+    > show
+    C up next 1
+    g a up linked last 0 open none
+    g b up linked last 0 open none
+    """)
+}
+
+test "a bad line stops the run, and empty lines count towards its number" with scenarios {
+  with_tool(() => {
+    expect run_command("", input: "group g a b c\nrestart\ntick\n")
+      == CommandResult { exit_code: 2, stdout: "ok\n", stderr: "line 2: missing\n" }
+    expect run_command("", input: "tick\n\nrestart C\n")
+      == CommandResult { exit_code: 2, stdout: "ok\n", stderr: "line 3: malformed\n" }
+  })
+}
+
+test "a CR or a byte-order mark makes a line bad" with scenarios {
+  with_tool(() => {
+    expect run_command("", input: each("tick\r\n", "\r\n", "\u{feff}tick\n"))
+      == CommandResult { exit_code: 2, stderr: "line 1: malformed\n" }
+  })
+}
+
+test "empty input prints nothing, and the last LF is optional" with scenarios {
+  with_tool(() => {
+    expect run_command("", input: "") == CommandResult {}
+    expect run_command("", input: "\n\n") == CommandResult {}
+    expect run_command("", input: "tick") == CommandResult { stdout: "ok\n" }
+  })
+}
+
+test "any argument is refused before reading" with scenarios {
+  with_tool(() => {
+    expect run_command(each("x", "--help", "--", "''"), input: "tick\n")
+      == CommandResult { exit_code: 2, stderr: "malformed arguments\n" }
+  })
+}
+
+test "an answer is printed before the next line arrives" with scenarios {
+  with_tool(() => {
+    process = start_command("")
+    process.type_text("tick\nsh")
+    expect becomes_true(1s, () => process.stdout() == "ok\n")
+    process.type_text("ow\n")
+    expect becomes_true(1s, () => process.stdout() == "ok\nC up next 1\n")
+    process.close_input()
+    expect process.wait_for_exit(1s) == 0
+  })
+}
