@@ -1,5 +1,7 @@
 // These tests run the real main on a simulated machine.
 import server/scenarios { CommandResult, becomes_true, run_command, start_command }
+import ./model { Model }
+import ./workload { Workload }
 
 fn with_tool(scene: fn()) { scenarios.run(main, autostart: false, scene) }
 
@@ -227,4 +229,31 @@ test "an answer is printed before the next line arrives" with scenarios {
     process.close_input()
     expect process.wait_for_exit(1s) == 0
   })
+}
+
+// Checks each answer and the state after it, and returns the answers without their numbers.
+fn compare_with_model(seed: u32, events: Int) -> Set<Text> {
+  var real = Cluster(), model = Model(), workload = Workload(seed), answers = Set<Text>()
+  for _ in 0..events {
+    line = workload.next_line(real)
+    answer = respond(edit real, event.parse(line))
+    expect (line, answer) == (line, model.respond(line))
+    expect respond(edit real, :show) == model.respond("show")
+    answers.add(answer.cut('\n').0.trim_chars(digits_and_space))
+  }
+
+  answers
+}
+
+const digits_and_space = ascii_set("0123456789 ")
+
+test "any run agrees with a simple model (P6)" (seed: u32) { _ = compare_with_model(seed, 400) }
+
+test "the runs that are compared with the model reach every answer" {
+  var answers = Set<Text>()
+  for seed in 0..20 { answers.add_all(compare_with_model(u32(seed), 400)) }
+  expected = "ok,granted,probing,held,lost,ignored,restarting,repeated,alive,closed,down,up,"
+    + "C up next,C down next,refused down,refused up,refused unknown,refused exists,"
+    + "refused pending,refused busy,refused quorum,refused cut,refused whole"
+  expect answers.keys().sorted() == expected.split(',').map(answer => "{answer}").sorted()
 }

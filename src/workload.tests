@@ -1,0 +1,47 @@
+// Makes long runs of well-formed events, with every kind of fault.
+import random
+import ./cluster { Cluster }
+
+const names: List<Text> = ["a", "b", "c", "d", "e", "f", "g", "h", "i", "j", "k", "l"]
+
+pub type Workload { rng: random.Rng }
+
+pub fn Workload.new(seed: u32) -> Workload { Workload { rng: random.new(seed) } }
+
+// Recovery is likelier than a fault, so that a run keeps getting through restarts.
+pub fn Workload.next_line(edit self, cluster: Cluster) -> Text {
+  match @rng.below(100) {
+    0..=5 => @group_line(cluster)
+    6..=20 => "restart {@name()}"
+    21..=24 => "probe {@name()}"
+    25..=28 => "tick"
+    29..=59 => "deliver {@message(cluster)}"
+    60..=64 => "copy {@message(cluster)}"
+    65..=68 => "drop {@message(cluster)}"
+    69..=70 => "crash {@name()}"
+    71..=85 => "boot {@name()}"
+    86 => "crash C"
+    87..=91 => "boot C"
+    92 => "cut {@name()}"
+    93..=98 => "heal {@name()}"
+    else => "show"
+  }
+}
+
+fn Workload.name(edit self) -> Text { names[@rng.below(names.size)] }
+
+// Lists from one to six unused names, and sometimes another that may be taken or repeated.
+fn Workload.group_line(edit self, cluster: Cluster) -> Text {
+  var servers = names.filter(name => not cluster.servers.has(name))
+  @rng.shuffle(edit servers)
+  servers.truncate(1 + @rng.below(6))
+  if servers.is_empty() or @rng.below(4) == 0 { servers.push(@name()) }
+  "group {@name()} {servers.join(" ")}"
+}
+
+// Usually names a message that's in flight, whether old or new.
+fn Workload.message(edit self, cluster: Cluster) -> Text {
+  in_flight = cluster.network.messages()
+  if in_flight.is_empty() or @rng.below(10) == 0 { return "m{1 + @rng.below(50)}" }
+  "m{in_flight[@rng.below(in_flight.size)].id}"
+}
