@@ -37,7 +37,8 @@ It exits with 0 at the end of the input, and with 2 for a bad line or any argume
   after every event (P6).
 - A server that's down for a restart still has that ticket open (P4), and no ticket takes its server
   down twice (P5). These are watched in random runs with every kind of fault, and in every order of
-  six events after a grant to one server. In the random runs, all tickets close once the faults end.
+  six requests, ticks, deliveries, copies, crashes and boots for one server that has been granted a
+  restart. In the random runs, all tickets close once the faults end.
 - Size: the built program is run on over a million events, on 200,000 groups and on one group of
   400,001 servers. Each run takes about a second.
 
