@@ -18,6 +18,15 @@ pub type Coordinator {
 pub fn Coordinator.new() -> Coordinator { Coordinator { roster: Roster() } }
 
 pub fn Coordinator.add_group(edit self, group: Str, servers: [Text]) {
+  claim if not old @is_up {
+    fails Refusal.down
+  } else if not roster.is_new_group(old @roster.members, group, servers) {
+    fails Refusal.exists
+  } else {
+    succeeds and roster.gained_group(old @roster.members, @roster.members, group, servers)
+  }
+
+  claim @is_up == old @is_up and @next == old @next
   claim if fails { identical(self, old self) }
 
   if not @is_up { fail Refusal.down }

@@ -19,6 +19,7 @@ pub type Roster {
 }
   claim every _, member in @members { @tallies.has(member.group) }
   claim every group, tally in @tallies { tally.size == size_of(@members, group) }
+  claim every _, tally in @tallies { tally.size > 0 }
   claim every group, tally in @tallies { tally.available == available_in(@members, group) }
   claim every group, tally in @tallies { tally.restarting == restarting_in(@members, group) }
   claim @restarting == @members.values().count(member => has_restart(member))
@@ -46,10 +47,35 @@ spec fn restarting_in(members: Map<Text, Member>, group: Str) -> Int {
   members.values().count(member => member.group == group and has_restart(member))
 }
 
+// No name of a new group is taken or repeated (R2).
+pub spec fn is_new_group(members: Map<Text, Member>, group: Str, servers: [Text]) -> Bool {
+  size_of(members, group) == 0
+    and every server in servers { not members.has(server) }
+    and servers.all_distinct(server => server)
+}
+
+// `now` is `was` and then the listed servers, in their order and with no ticket.
+pub spec fn gained_group(
+  was: Map<Text, Member>,
+  now: Map<Text, Member>,
+  group: Str,
+  servers: [Text],
+) -> Bool {
+  names_in(now) == names_in(was) + servers and every name: Text {
+    now.get(name) == if servers.has(name) { Member { group } } else { was.get(name) }
+  }
+}
+
+pub spec fn names_in(members: Map<Text, Member>) -> [Text] {
+  members.entry_list().map(entry => entry.key)
+}
+
 pub fn Roster.new() -> Roster { Roster {} }
 
 // Returns false, and changes nothing, if a name is taken or a server is listed twice (R2).
 pub fn Roster.add_group(edit self, group: Str, servers: [Text]) -> Bool {
+  claim result == is_new_group(old @members, group, servers)
+  claim if result { gained_group(old @members, @members, group, servers) }
   claim result or identical(self, old self)
 
   if @tallies.has(group) or servers.any(server => @members.has(server)) { return false }
