@@ -15,6 +15,19 @@ pub type Coordinator {
     }
   }
 
+  // No number is used twice: each open ticket has its own, below `next`, which never falls.
+  claim every _, member in @roster.members {
+    if member.ticket is some(open) { open.number < @next }
+  }
+
+  claim every a, first in @roster.members {
+    every b, second in @roster.members {
+      if first.ticket is some(open) and second.ticket?.number == open.number { a == b }
+    }
+  }
+
+  claim every method { @next >= old @next }
+
 pub fn Coordinator.new() -> Coordinator { Coordinator { roster: Roster() } }
 
 pub fn Coordinator.add_group(edit self, group: Str, servers: [Text]) {
@@ -35,16 +48,18 @@ pub fn Coordinator.add_group(edit self, group: Str, servers: [Text]) {
 
 // Opens a ticket for a restart (R4) or a probe (R5).
 pub fn Coordinator.open_ticket(edit self, server: Str, kind: Kind) -> Ticket {
-  claim if kind == :restart {
-    succeeds == (restart_permission(old @is_up, old @roster, server) == :grant)
+  claim match permission_for(old self, server, kind) {
+    :grant => succeeds
+    :refuse(reason) => fails Refusal(given) and given == reason
   }
 
   claim if succeeds {
     result == Ticket { kind, number: old @next }
       and @next == old @next + 1
-      and @roster.members[server].ticket == result
+      and roster.changed_ticket(old @roster.members, @roster.members, server, result)
   }
 
+  claim @is_up == old @is_up
   claim if fails { identical(self, old self) }
 
   permission = match kind {
@@ -60,8 +75,23 @@ pub fn Coordinator.open_ticket(edit self, server: Str, kind: Kind) -> Ticket {
   opened
 }
 
+pub spec fn permission_for(coordinator: Coordinator, server: Str, kind: Kind) -> Permission {
+  match kind {
+    :restart => roster.by_rule_4(coordinator.is_up, coordinator.roster.members, server)
+    :probe => roster.by_rule_5(coordinator.is_up, coordinator.roster.members, server)
+  }
+}
+
 // Returns whether this closed the server's ticket (R9).
 pub fn Coordinator.receive_done(edit self, server: Str, number: Number) -> Bool {
+  claim result == (roster.ticket_in(old @roster.members, server)?.number == number)
+  claim if result {
+    roster.changed_ticket(old @roster.members, @roster.members, server, none)
+  }
+
+  claim result or identical(self, old self)
+  claim @is_up == old @is_up and @next == old @next
+
   @roster.close(server, number)
 }
 
@@ -72,11 +102,17 @@ pub fn Coordinator.tickets_to_resend(self) -> List<(Text, Ticket)> {
 }
 
 pub fn Coordinator.crash(edit self) {
+  claim if old @is_up { succeeds } else { fails Refusal.down }
+  claim identical(self, Coordinator { ..old self, is_up: false })
+
   if not @is_up { fail Refusal.down }
   @is_up = false
 }
 
 pub fn Coordinator.boot(edit self) {
+  claim if old @is_up { fails Refusal.up } else { succeeds }
+  claim identical(self, Coordinator { ..old self, is_up: true })
+
   if @is_up { fail Refusal.up }
   @is_up = true
 }

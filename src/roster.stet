@@ -27,7 +27,7 @@ pub type Roster {
     @holders.has(server) == (ticket_in(@members, server) is not none)
   }
 
-spec fn ticket_in(members: Map<Text, Member>, server: Str) -> Ticket? {
+pub spec fn ticket_in(members: Map<Text, Member>, server: Str) -> Ticket? {
   (try members.get(server)).ticket
 }
 
@@ -66,6 +66,19 @@ pub spec fn gained_group(
   }
 }
 
+// `now` is `was`, except that this server's open ticket is `ticket`.
+pub spec fn changed_ticket(
+  was: Map<Text, Member>,
+  now: Map<Text, Member>,
+  server: Str,
+  ticket: Ticket?,
+) -> Bool {
+  was.get(server) is some(member)
+    and now.get(server) == Member { group: member.group, ticket }
+    and names_in(now) == names_in(was)
+    and every other: Text { other == server or now.get(other) == was.get(other) }
+}
+
 pub spec fn names_in(members: Map<Text, Member>) -> [Text] {
   members.entry_list().map(entry => entry.key)
 }
@@ -98,12 +111,20 @@ pub type Permission = grant | refuse(Refusal)
 
 // The checks that come before any ticket is opened, whether for a restart or a probe (R4, R5).
 pub fn ticket_permission(is_up: Bool, roster: Roster, server: Str) -> Permission {
+  claim result == by_rule_5(is_up, roster.members, server)
   claim (result == :grant)
     == (is_up and roster.members.has(server) and ticket_in(roster.members, server) is none)
 
   if not is_up { return :refuse(:down) }
   member = roster.members.get(server) else return :refuse(:unknown)
   if member.ticket is none { :grant } else { :refuse(:pending) }
+}
+
+// R5 in the spec's own terms.
+pub spec fn by_rule_5(is_up: Bool, members: Map<Text, Member>, server: Str) -> Permission {
+  if not is_up { return :refuse(:down) }
+  if not members.has(server) { return :refuse(:unknown) }
+  if ticket_in(members, server) is not none { :refuse(:pending) } else { :grant }
 }
 
 // The permission function of P1.
@@ -126,7 +147,7 @@ pub fn restart_permission(is_up: Bool, roster: Roster, server: Str) -> Permissio
 }
 
 // R4 in the spec's own terms, from the members alone.
-spec fn by_rule_4(is_up: Bool, members: Map<Text, Member>, server: Str) -> Permission {
+pub spec fn by_rule_4(is_up: Bool, members: Map<Text, Member>, server: Str) -> Permission {
   if not is_up { return :refuse(:down) }
   member = members.get(server) else return :refuse(:unknown)
   if member.ticket is not none { return :refuse(:pending) }
@@ -143,10 +164,7 @@ spec fn by_rule_4(is_up: Bool, members: Map<Text, Member>, server: Str) -> Permi
 
 pub fn Roster.open(edit self, server: Str, ticket: Ticket) {
   require @members.get(server) is some(member) and member.ticket is none
-  claim @members.get(server) == Member { group: (old @members)[server].group, ticket }
-  claim every other: Text {
-    other == server or @members.get(other) == (old @members).get(other)
-  }
+  claim changed_ticket(old @members, @members, server, ticket)
 
   edit member = @members[server]
   edit tally = @tallies[member.group]
@@ -163,14 +181,7 @@ pub fn Roster.open(edit self, server: Str, ticket: Ticket) {
 // The closing function of P3. Returns whether it closed the server's ticket.
 pub fn Roster.close(edit self, server: Str, number: Int) -> Bool {
   claim result == (ticket_in(old @members, server) is some(open) and open.number == number)
-  claim if result {
-    @members.get(server) == Member { group: (old @members)[server].group, ticket: none }
-  }
-
-  claim every other: Text {
-    other == server or @members.get(other) == (old @members).get(other)
-  }
-
+  claim if result { changed_ticket(old @members, @members, server, none) }
   claim result or identical(self, old self)
 
   edit member = @members.get(server) else return false
