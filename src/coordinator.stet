@@ -97,6 +97,12 @@ pub fn Coordinator.receive_done(edit self, server: Str, number: Number) -> Bool 
 
 // Returns the tickets that a tick or a boot sends again, in order (R6).
 pub fn Coordinator.tickets_to_resend(self) -> List<(Text, Ticket)> {
+  claim if @is_up { succeeds } else { fails Refusal.down }
+  claim if succeeds { roster.lists_open_tickets(result, @roster.members) }
+  claim if succeeds {
+    every i in 1..result.size { result[i - 1].1.number < result[i].1.number }
+  }
+
   if not @is_up { fail Refusal.down }
   @roster.open_tickets()
 }

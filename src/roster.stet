@@ -200,8 +200,20 @@ pub fn Roster.close(edit self, server: Str, number: Int) -> Bool {
   true
 }
 
+// Every open ticket is listed once, with its server, and nothing else is.
+pub spec fn lists_open_tickets(listed: [(Text, Ticket)], members: Map<Text, Member>) -> Bool {
+  every (server, ticket) in listed { ticket_in(members, server) == ticket }
+    and every server, member in members {
+      if member.ticket is some(ticket) { listed.has((server, ticket)) }
+    }
+    and listed.all_distinct(((server, _)) => server)
+}
+
 // Returns each open ticket with its server, in ascending order of number.
 pub fn Roster.open_tickets(self) -> List<(Text, Ticket)> {
+  claim lists_open_tickets(result, @members)
+  claim result.sorted((a, b) => a.1.number < b.1.number)
+
   var open = List<(Text, Ticket)>()
   for server in @holders {
     open.push((server, @members[server].ticket else panic("a holder has a ticket")))
