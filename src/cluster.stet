@@ -1,8 +1,9 @@
 // Simulates the coordinator, the servers and the network between them, one event at a time.
 import ./coordinator { Coordinator }
 import ./event { Event, MessageId, Node }
-import ./network { Message, Network }
+import ./network { Body, Message, Network }
 import ./refusal { Refusal }
+import ./roster { ticket_in }
 import ./server { Last, Reaction, receipt }
 import ./ticket { Kind, Number, Ticket }
 
@@ -13,6 +14,39 @@ pub type Cluster {
   pub readonly coordinator: Coordinator,
   pub readonly servers: Map<Text, Server>,
   pub readonly network: Network,
+}
+  claim every name: Text { @servers.has(name) == @coordinator.roster.members.has(name) }
+
+  // A server has only seen numbers that were given out, and none that's newer than its open ticket.
+  claim every name, state in @servers {
+    state.last < @coordinator.next
+      and if open_ticket_of(@coordinator, name) is some(open) { state.last <= open.number }
+  }
+
+  claim every id: Int {
+    if @network.message(id) is some(message) {
+      is_genuine(@coordinator, @servers, message.server, message.body)
+    }
+  }
+
+pub spec fn open_ticket_of(coordinator: Coordinator, name: Str) -> Ticket? {
+  ticket_in(coordinator.roster.members, name)
+}
+
+// What's true of every message in flight, however late or often it's delivered. A request is the
+// server's open ticket, or else is no news to it. A `done` is never ahead of its sender's last.
+spec fn is_genuine(
+  coordinator: Coordinator,
+  servers: Map<Text, Server>,
+  name: Str,
+  body: Body,
+) -> Bool {
+  state = servers.get(name) else return false
+  match body {
+    :request(request) =>
+      request.number <= state.last or open_ticket_of(coordinator, name) == request
+    :done(number) => number <= state.last
+  }
 }
 
 pub type Answer =
@@ -80,6 +114,8 @@ fn Cluster.deliver(edit self, id: MessageId) -> Reply {
 }
 
 fn Cluster.deliver_request(edit self, name: Str, request: Ticket) -> Reply {
+  proved require is_genuine(@coordinator, @servers, name, :request(request))
+
   edit recipient = @servers[name]
   if not recipient.is_up { return Reply { answer: :lost } }
 
@@ -93,6 +129,8 @@ fn Cluster.deliver_request(edit self, name: Str, request: Ticket) -> Reply {
 }
 
 fn Cluster.deliver_done(edit self, name: Str, number: Number) -> Answer {
+  proved require is_genuine(@coordinator, @servers, name, :done(number))
+
   if not @coordinator.is_up { return :lost }
   if @coordinator.receive_done(name, number) { :closed(number) } else { :stale_done }
 }
