@@ -4,6 +4,7 @@ import ./event { Event, MessageId, Node }
 import ./network { Body, Message, Network }
 import ./refusal { Refusal }
 import ./roster { ticket_in }
+import ./safety
 import ./server { Last, Reaction, receipt }
 import ./ticket { Kind, Number, Ticket }
 
@@ -28,6 +29,10 @@ pub type Cluster {
       is_genuine(@coordinator, @servers, message.server, message.body)
     }
   }
+
+  claim every pub method { safety.numbers_are_never_reused(old self, self) }
+  claim every pub method { safety.lasts_never_fall(old self, self) }
+  claim every pub method { safety.restarts_stay_open(old self, self) }
 
 pub spec fn open_ticket_of(coordinator: Coordinator, name: Str) -> Ticket? {
   ticket_in(coordinator.roster.members, name)
@@ -70,6 +75,8 @@ pub fn Cluster.new() -> Cluster {
 // Fails with a Refusal if the event is refused.
 pub fn Cluster.apply(edit self, event: Event) -> Reply {
   claim if fails { identical(self, old self) }
+  claim safety.only_new_restarts_take_down(old self, event, self)
+  claim safety.only_done_closes(old self, event, self)
 
   match event {
     :group(name, servers) => @add_group(name, servers)

@@ -1,6 +1,4 @@
 // Watches the cluster for the harm that must never happen, without using the model (P4, P5).
-import ./cluster { Cluster }
-import ./event { Event }
 import ./ticket { Ticket }
 import ./workload { Workload }
 

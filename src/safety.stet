@@ -1,0 +1,71 @@
+// The harm that must never happen to a server (P4, P5), as terms for the claims in cluster.stet.
+//
+// They compare the cluster before and after one event, and find a restart by which server went
+// down, and not by what the cluster answered.
+import ./cluster { Cluster, open_ticket_of }
+import ./event { Event }
+
+// The server is down with its last ticket, a restart, still open, and nothing in flight can close
+// it.
+pub spec fn is_down_for_restart(cluster: Cluster, name: Str) -> Bool {
+  state = cluster.servers.get(name) else return false
+  open = open_ticket_of(cluster.coordinator, name) else return false
+  not state.is_up and open.kind == :restart and open.number == state.last and every id: Int {
+    if cluster.network.message(id) is some(message) and message.server == name {
+      message.body != :done(open.number)
+    }
+  }
+}
+
+// Unless it crashes, a server only goes down for its open restart ticket, and only if that's above
+// its last, which then rises to the ticket's number.
+pub spec fn only_new_restarts_take_down(was: Cluster, happened: Event, now: Cluster) -> Bool {
+  every name, before in was.servers {
+    if before.is_up and now.servers.get(name) is some(after) and not after.is_up {
+      happened == :crash(:server(name))
+        or (is_down_for_restart(now, name)
+          and after.last > before.last
+          and open_ticket_of(now.coordinator, name) == open_ticket_of(was.coordinator, name))
+    }
+  }
+}
+
+// A server that's down for a restart keeps that ticket open for as long as it's down.
+pub spec fn restarts_stay_open(was: Cluster, now: Cluster) -> Bool {
+  every name, before in was.servers {
+    if is_down_for_restart(was, name) and now.servers.get(name) is some(after) and not after.is_up {
+      is_down_for_restart(now, name) and after.last == before.last
+    }
+  }
+}
+
+// No server is forgotten, and no last falls. So a ticket that has taken its server down is never
+// above its last again.
+pub spec fn lasts_never_fall(was: Cluster, now: Cluster) -> Bool {
+  every name, before in was.servers {
+    now.servers.get(name) is some(after) and after.last >= before.last
+  }
+}
+
+// A ticket stays open until an event delivers its own server's `done`, with its own number.
+pub spec fn only_done_closes(was: Cluster, happened: Event, now: Cluster) -> Bool {
+  every name: Text {
+    if open_ticket_of(was.coordinator, name) is some(open)
+        and open_ticket_of(now.coordinator, name) != open {
+      happened is :deliver(some(id))
+        and was.network.message(id) is some(message)
+        and message.server == name
+        and message.body == :done(open.number)
+    }
+  }
+}
+
+// A ticket that wasn't open before has a number that was never given out.
+pub spec fn numbers_are_never_reused(was: Cluster, now: Cluster) -> Bool {
+  now.coordinator.next >= was.coordinator.next and every name: Text {
+    if open_ticket_of(now.coordinator, name) is some(open)
+        and open_ticket_of(was.coordinator, name) != open {
+      was.coordinator.next <= open.number < now.coordinator.next
+    }
+  }
+}
