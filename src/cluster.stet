@@ -4,6 +4,7 @@ import ./event { Event, MessageId, Node }
 import ./network { Body, Message, Network }
 import ./refusal { Refusal }
 import ./roster { ticket_in }
+import ./rules
 import ./safety
 import ./server { Last, Reaction, receipt }
 import ./ticket { Kind, Number, Ticket }
@@ -74,6 +75,8 @@ pub fn Cluster.new() -> Cluster {
 
 // Fails with a Refusal if the event is refused.
 pub fn Cluster.apply(edit self, event: Event) -> Reply {
+  claim succeeds == (rules.refusal_of(old self, event) is none)
+  claim if fails Refusal(reason) { reason == rules.refusal_of(old self, event) }
   claim if fails { identical(self, old self) }
   claim safety.only_new_restarts_take_down(old self, event, self)
   claim safety.only_done_closes(old self, event, self)
