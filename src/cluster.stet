@@ -70,6 +70,9 @@ pub type Answer =
 pub data Reply { answer: Answer, sent: List<Message> = [] }
 
 pub fn Cluster.new() -> Cluster {
+  claim result.coordinator.is_up and result.coordinator.next == 1 and result.servers.is_empty()
+  claim result.network.next_id == 1 and every id: Int { result.network.message(id) is none }
+
   Cluster { coordinator: Coordinator(), servers: Map(), network: Network() }
 }
 
@@ -78,6 +81,20 @@ pub fn Cluster.apply(edit self, event: Event) -> Reply {
   claim succeeds == (rules.refusal_of(old self, event) is none)
   claim if fails Refusal(reason) { reason == rules.refusal_of(old self, event) }
   claim if fails { identical(self, old self) }
+
+  claim if succeeds { result.answer == rules.answer_to(old self, event) }
+  claim if succeeds { rules.coordinator_follows(old self, event, @coordinator) }
+  claim if succeeds {
+    every name: Text {
+      @servers.get(name) == rules.server_after(old self, event, name)
+    }
+  }
+
+  claim if succeeds { rules.sends(old self, event, result.sent) }
+  claim if succeeds {
+    rules.carries(old @network, rules.removed(old self, event), result.sent, @network)
+  }
+
   claim safety.only_new_restarts_take_down(old self, event, self)
   claim safety.only_done_closes(old self, event, self)
 

@@ -1,12 +1,13 @@
 // SPEC.md's rules for one event, as terms for the claims on `Cluster.apply`. `was` and `now` are
 // the cluster before and after the event.
-import ./cluster { Cluster }
-import ./coordinator { permission_for }
+import ./cluster { Answer, Cluster, Server, open_ticket_of }
+import ./coordinator { Coordinator, permission_for }
 import ./event { Event, MessageId }
-import ./network { Message }
+import ./network { Body, Message, Network }
 import ./refusal { Refusal }
-import ./roster { is_new_group }
-import ./ticket { Kind }
+import ./roster { changed_ticket, gained_group, is_new_group }
+import ./server { Receipt, receipt }
+import ./ticket { Kind, Number, Ticket }
 
 // Why the event is refused, or none if it's accepted.
 pub spec fn refusal_of(was: Cluster, next: Event) -> Refusal? {
@@ -34,3 +35,166 @@ spec fn ticket_refusal(was: Cluster, name: Str, kind: Kind) -> Refusal? {
 }
 
 spec fn in_flight(was: Cluster, id: MessageId) -> Message? { was.network.message(try id) }
+
+// The message that a `deliver` takes off the network, since no cut holds it (R7).
+spec fn delivered(was: Cluster, happened: Event) -> Message? {
+  :deliver(id) = happened else return none
+  message = try in_flight(was, id)
+  if (try was.servers.get(message.server)).is_cut { none } else { message }
+}
+
+// The ticket that reaches a server that's up, with that server and what it makes of it (R8).
+spec fn received(was: Cluster, happened: Event) -> (Text, Ticket, Receipt)? {
+  message = try delivered(was, happened)
+  :request(request) = message.body else return none
+  recipient = try was.servers.get(message.server)
+  if not recipient.is_up { return none }
+  (message.server, request, receipt(recipient.last, request.kind, request.number))
+}
+
+// The server whose ticket is closed, with the ticket's number (R9).
+spec fn closed(was: Cluster, happened: Event) -> (Text, Number)? {
+  message = try delivered(was, happened)
+  open = try open_ticket_of(was.coordinator, message.server)
+  if not was.coordinator.is_up or message.body != :done(open.number) { return none }
+  (message.server, open.number)
+}
+
+// The ticket that's opened, with its server (R4, R5).
+spec fn opened(was: Cluster, happened: Event) -> (Text, Ticket)? {
+  match happened {
+    :restart(name) => (name, Ticket { kind: :restart, number: was.coordinator.next })
+    :probe(name) => (name, Ticket { kind: :probe, number: was.coordinator.next })
+    else => none
+  }
+}
+
+pub spec fn answer_to(was: Cluster, happened: Event) -> Answer {
+  if opened(was, happened) is some((_, open)) { return :opened(open) }
+  if closed(was, happened) is some((_, number)) { return :closed(number) }
+  if received(was, happened) is some((_, request, outcome)) {
+    return :received(outcome.reaction, request.number)
+  }
+
+  if delivered(was, happened) is some(message) {
+    return if message.body is :done(_) and was.coordinator.is_up { :stale_done } else { :lost }
+  }
+
+  match happened {
+    :deliver(_) => :held
+    :crash(_) => :down
+    :boot(_) => :up
+    :show => :state
+    else => :ok
+  }
+}
+
+pub spec fn coordinator_follows(was: Cluster, happened: Event, now: Coordinator) -> Bool {
+  before = was.coordinator
+  members = before.roster.members
+  is_up = match happened {
+    :crash(:coordinator) => false
+    :boot(:coordinator) => true
+    else => before.is_up
+  }
+
+  if now.is_up != is_up { return false }
+  if opened(was, happened) is some((name, open)) {
+    return now.next == before.next + 1 and changed_ticket(members, now.roster.members, name, open)
+  }
+
+  if now.next != before.next { return false }
+  if happened is :group(group, names) {
+    return gained_group(members, now.roster.members, group, names)
+  }
+
+  if closed(was, happened) is some((name, _)) {
+    return changed_ticket(members, now.roster.members, name, none)
+  }
+
+  identical(now.roster, before.roster)
+}
+
+// The state of a server after the event.
+pub spec fn server_after(was: Cluster, happened: Event, name: Text) -> Server? {
+  if happened is :group(_, names) and names.has(name) {
+    return Server { is_up: true, is_cut: false, last: 0 }
+  }
+
+  before = try was.servers.get(name)
+  if received(was, happened) is some((recipient, _, outcome)) and recipient == name {
+    return Server { ..before, is_up: outcome.is_up, last: outcome.last }
+  }
+
+  match happened {
+    :crash(:server(target)) if target == name => Server { ..before, is_up: false }
+    :boot(:server(target)) if target == name => Server { ..before, is_up: true }
+    :cut(target) if target == name => Server { ..before, is_cut: true }
+    :heal(target) if target == name => Server { ..before, is_cut: false }
+    else => before
+  }
+}
+
+// Whether these are the messages that the event sends, apart from their ids.
+pub spec fn sends(was: Cluster, happened: Event, sent: [Message]) -> Bool {
+  if happened is :tick | :boot(:coordinator) { return resends_open_tickets(was.coordinator, sent) }
+  if only_message(was, happened) is some((name, body)) {
+    sent.size == 1 and sent[0].server == name and sent[0].body == body
+  } else {
+    sent.size == 0
+  }
+}
+
+// Every open ticket is sent to its server, in ascending order, and nothing else is sent (R6).
+pub spec fn resends_open_tickets(sender: Coordinator, sent: [Message]) -> Bool {
+  every message in sent {
+    message.body is :request(request) and open_ticket_of(sender, message.server) == request
+  }
+    and every name: Text {
+      if open_ticket_of(sender, name) is not none {
+        any message in sent { message.server == name }
+      }
+    }
+    and every i in 1..sent.size {
+      sent[i - 1].body is :request(earlier)
+        and sent[i].body is :request(later)
+        and earlier.number < later.number
+    }
+}
+
+spec fn only_message(was: Cluster, happened: Event) -> (Text, Body)? {
+  if opened(was, happened) is some((name, open)) { return (name, :request(open)) }
+  if received(was, happened) is some((name, request, outcome)) and outcome.sends_done {
+    return (name, :done(request.number))
+  }
+
+  match happened {
+    :duplicate(id) => {
+      original = try in_flight(was, id)
+      (original.server, original.body)
+    }
+    :boot(:server(name)) => {
+      last = (try was.servers.get(name)).last
+      if last > 0 { (name, :done(last)) } else { none }
+    }
+    else => none
+  }
+}
+
+// The message that leaves the network (R7, R10).
+pub spec fn removed(was: Cluster, happened: Event) -> Message? {
+  if happened is :drop(id) { in_flight(was, id) } else { delivered(was, happened) }
+}
+
+// The sent messages are in flight under the next ids, and every other one stays, but for `gone`.
+pub spec fn carries(was: Network, gone: Message?, sent: [Message], now: Network) -> Bool {
+  now.next_id == was.next_id + sent.size
+    and every i, message in sent {
+      message.id == was.next_id + i and now.message(message.id) == message
+    }
+    and every id: Int {
+      if id < was.next_id {
+        now.message(id) == if gone?.id == id { none } else { was.message(id) }
+      }
+    }
+}
