@@ -15,6 +15,12 @@ pub type Coordinator {
     }
   }
 
+  // Restarts never take half of a group, whatever is probed after they're granted.
+  claim every _, member in @roster.members {
+    2 * roster.restarting_in(@roster.members, member.group)
+      < roster.size_of(@roster.members, member.group)
+  }
+
   // No number is used twice: each open ticket has its own, below `next`, which never falls.
   claim every _, member in @roster.members {
     if member.ticket is some(open) { open.number < @next }

@@ -20,6 +20,7 @@ pub type Roster {
   claim every _, member in @members { @tallies.has(member.group) }
   claim every group, tally in @tallies { tally.size == size_of(@members, group) }
   claim every _, tally in @tallies { tally.size > 0 }
+  claim every _, tally in @tallies { tally.available + tally.restarting <= tally.size }
   claim every group, tally in @tallies { tally.available == available_in(@members, group) }
   claim every group, tally in @tallies { tally.restarting == restarting_in(@members, group) }
   claim @restarting == @members.values().count(member => has_restart(member))
@@ -35,7 +36,7 @@ pub spec fn has_restart(member: Member) -> Bool {
   member.ticket is some(ticket) and ticket.kind == :restart
 }
 
-spec fn size_of(members: Map<Text, Member>, group: Str) -> Int {
+pub spec fn size_of(members: Map<Text, Member>, group: Str) -> Int {
   members.values().count(member => member.group == group)
 }
 
@@ -43,7 +44,7 @@ spec fn available_in(members: Map<Text, Member>, group: Str) -> Int {
   members.values().count(member => member.group == group and member.ticket is none)
 }
 
-spec fn restarting_in(members: Map<Text, Member>, group: Str) -> Int {
+pub spec fn restarting_in(members: Map<Text, Member>, group: Str) -> Int {
   members.values().count(member => member.group == group and has_restart(member))
 }
 
@@ -137,6 +138,12 @@ pub fn restart_permission(is_up: Bool, roster: Roster, server: Str) -> Permissio
     2 * (available_in(roster.members, group) - 1) > size_of(roster.members, group)
   }
 
+  // Fewer than half of the group hold restart tickets once this server has one.
+  claim if result == :grant {
+    group = roster.members[server].group
+    2 * (restarting_in(roster.members, group) + 1) < size_of(roster.members, group)
+  }
+
   if ticket_permission(is_up, roster, server) is :refuse(reason) { return :refuse(reason) }
   tally = roster.tallies[roster.members[server].group]
   if roster.restarting > tally.restarting { return :refuse(:busy) }
@@ -165,6 +172,12 @@ pub spec fn by_rule_4(is_up: Bool, members: Map<Text, Member>, server: Str) -> P
 pub fn Roster.open(edit self, server: Str, ticket: Ticket) {
   require @members.get(server) is some(member) and member.ticket is none
   claim changed_ticket(old @members, @members, server, ticket)
+  claim every group: Text {
+    is_restarting = ticket.kind == :restart and @members[server].group == group
+    size_of(@members, group) == size_of(old @members, group)
+      and restarting_in(@members, group)
+        == restarting_in(old @members, group) + if is_restarting { 1 } else { 0 }
+  }
 
   edit member = @members[server]
   edit tally = @tallies[member.group]
