@@ -77,7 +77,7 @@ pub fn Coordinator.open_ticket(edit self, server: Str, kind: Kind) -> Ticket {
 
   opened = Ticket { kind, number: @next }
   @roster.open(server, opened)
-  @next += 1
+  @next = @next.checked_add(1) else panic("no run reaches 2^63 tickets")
   opened
 }
 

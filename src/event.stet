@@ -63,7 +63,7 @@ fn parse_group(operands: [[u8]]) -> Event {
 fn parse_name(field: [u8]) -> Text {
   is_name = 1 <= field.size <= max_name_bytes and field.all(b => b is 'a'..='z' | '0'..='9' | '-')
   if not is_name { fail BadLine.malformed }
-  field.utf8() else panic("a name is ASCII")
+  field.utf8() else never
 }
 
 fn parse_node(field: [u8]) -> Node {

@@ -1,4 +1,6 @@
 // Reads events from standard input, one a line, and prints the answer to each.
+must only panic explicitly
+
 import io
 import ./cluster { Cluster }
 import ./event { Event }

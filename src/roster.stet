@@ -228,9 +228,7 @@ pub fn Roster.open_tickets(self) -> List<(Text, Ticket)> {
   claim result.sorted((a, b) => a.1.number < b.1.number)
 
   var open = List<(Text, Ticket)>()
-  for server in @holders {
-    open.push((server, @members[server].ticket else panic("a holder has a ticket")))
-  }
+  for server in @holders { open.push((server, @members[server].ticket else never)) }
 
   open.sort_by_int(((_, ticket)) => ticket.number)
   open
