@@ -15,7 +15,7 @@ fn Watched.step(edit self, next: Event) {
   for name, was in before {
     now = @cluster.servers[name]
     if now.is_up { _ = @down_for.swap_remove(name) }
-    if was.is_up and not now.is_up and next is not :crash(_) {
+    if was.is_up and not now.is_up and next != :crash(:server(name)) {
       expect not @used.has(now.last)
       @used.add(now.last)
       @down_for[name] = now.last
@@ -87,4 +87,77 @@ test "no short order of repeats, delays and crashes breaks the promises" {
   watched.step(:group("g", ["a", "b", "c"]))
   watched.step(:restart("a"))
   explore(watched, 6)
+}
+
+// A small world, whose limits leave it finitely many states. Events only name the `active` servers.
+data World { active: List<Text>, max_tickets: Int, max_in_flight: Int }
+
+fn World.events(self, cluster: Cluster) -> List<Event> {
+  var events: List<Event> = [:tick, :crash(:coordinator), :boot(:coordinator)]
+  for name in @active {
+    events.extend([:restart(name), :probe(name), :cut(name), :heal(name)])
+    events.extend([:crash(:server(name)), :boot(:server(name))])
+  }
+
+  for message in cluster.network.messages() {
+    events.extend([:deliver(message.id), :duplicate(message.id), :drop(message.id)])
+  }
+
+  events
+}
+
+fn World.allows(self, cluster: Cluster) -> Bool {
+  cluster.coordinator.next <= @max_tickets + 1 and cluster.network.messages().size <= @max_in_flight
+}
+
+// States that differ only in their messages' ids get the same key, since any can be delivered next.
+fn World.key(self, watched: Watched) -> Text {
+  cluster = watched.cluster
+  var key = "{cluster.coordinator.is_up} {cluster.coordinator.next} {watched.used.keys().sorted()}"
+  for name in @active {
+    key.add(" {cluster.servers[name]} {watched.down_for.has(name)}")
+    if cluster.coordinator.roster.members[name].ticket is some(open) { key.add(" {open}") }
+  }
+
+  key + "{cluster.network.messages().map(message => "{message.server} {message.body}").sorted()}"
+}
+
+// Tries every event in every state that a run of any length can reach within the world's limits.
+// From each, all tickets have to close once the faults end. Returns the most servers that were down
+// for a restart at once.
+fn World.search(self) -> Int {
+  var start = Watched {}
+  start.step(:group("g", ["a", "b", "c", "d", "e"]))
+  start.step(:group("h", ["x", "y", "z"]))
+
+  var seen = Set.of([@key(start)]), waiting: List<Watched> = [start], most_down = 0
+  while waiting.pop() is some(watched) {
+    most_down = max(most_down, watched.down_for.size)
+    for next in @events(watched.cluster) {
+      var after = copy watched
+      after.step(next)
+      if @allows(after.cluster) and seen.add(@key(after)) { waiting.push(after) }
+    }
+
+    var recovered = copy watched
+    recovered.recover()
+    expect recovered.cluster.coordinator.roster.members.all((_, member) => member.ticket is none)
+  }
+
+  most_down
+}
+
+test "no run of faults breaks the promises for one server" {
+  set_time_limit(120s)
+  expect World { active: ["a"], max_tickets: 3, max_in_flight: 3 }.search() == 1
+}
+
+test "no run of faults breaks the promises for two servers of one group" {
+  set_time_limit(120s)
+  expect World { active: ["a", "b"], max_tickets: 2, max_in_flight: 2 }.search() == 2
+}
+
+test "no run of faults breaks the promises for servers of two groups" {
+  set_time_limit(120s)
+  expect World { active: ["a", "x"], max_tickets: 2, max_in_flight: 2 }.search() == 1
 }
