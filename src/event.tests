@@ -48,3 +48,68 @@ test "a message id is a positive decimal of any size" {
   field = each("m", "m0", "m01", "m-1", "m+1", "m1_0", "1", "M1", "m99999999999999999999x")
   expect parse("drop {field}") fails :malformed
 }
+
+const forms =
+  "group G S,restart S,probe S,tick,deliver M,copy M,drop M,crash X,boot X,cut S,heal S,show"
+
+// SPEC.md's checks on a line, in their order. It shares no code with the parser.
+fn problem_with(line: Str) -> BadLine? {
+  if line.starts_with(" ") or line.ends_with(" ") or line.contains("  ") { return :malformed }
+  fields = line.split(' ').list()
+  form = forms.split(',').first_where(each => each.cut(' ').0 == fields[0]) else return :malformed
+  slots = form.split(' ').list()
+  if fields.size < slots.size { return :missing }
+  if fields.size > slots.size and fields[0] != "group" { return :malformed }
+  for at in 1..fields.size {
+    if not fits(fields[at], slots[min(at, slots.size - 1)]) { return :malformed }
+  }
+
+  none
+}
+
+const name_bytes = "abcdefghijklmnopqrstuvwxyz0123456789-"
+
+fn fits(field: Str, slot: Str) -> Bool {
+  match slot {
+    "M" => field.size >= 2
+      and field[0] == 'm'
+      and field[1] != '0'
+      and field.bytes[1..].all(b => "0123456789".bytes.has(b))
+    "X" if field == "C" => true
+    else => field.size <= 32 and field.bytes.all(b => name_bytes.bytes.has(b))
+  }
+}
+
+// Checks the line, and all that can be made by adding up to `more` fields to it.
+fn compare_lines_from(line: Str, fields: [Text], more: Int) {
+  var problem: BadLine? = none
+  _ = parse(line) catch e { problem = e }
+  expect (line, problem) == (line, problem_with(line))
+  if more == 0 { return }
+  for field in fields { compare_lines_from("{line} {field}", fields, more - 1) }
+}
+
+test "every short line of good and bad fields is judged as the spec says" {
+  fields: List<Text> = ["", "a", "C", "m1", "m0", "m", "a_", "z".repeat(32), "z".repeat(33)]
+  for verb in "group restart probe tick deliver copy drop crash boot cut heal show Show a".words() {
+    compare_lines_from(verb, fields, 4)
+  }
+}
+
+test "each byte is allowed in a name or a message id only if the spec lists it" {
+  for code in 0..256 {
+    byte = u8(code)
+    for (before, after) in [("cut ", ""), ("crash a", "a"), ("group g a ", "a")] {
+      if byte == ' ' { continue }
+      expect is_accepted(concat([before, [byte], after])) == name_bytes.bytes.has(byte)
+    }
+
+    expect is_accepted(concat(["drop m", [byte]])) == "123456789".bytes.has(byte)
+    expect is_accepted(concat(["drop m1", [byte]])) == "0123456789".bytes.has(byte)
+  }
+}
+
+fn is_accepted(line: [u8]) -> Bool {
+  _ = parse(line) catch _ { return false }
+  true
+}

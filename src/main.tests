@@ -257,3 +257,20 @@ test "the runs that are compared with the model reach every answer" {
     + "refused pending,refused busy,refused quorum,refused cut,refused whole"
   expect answers.keys().sorted() == expected.split(',').map(answer => "{answer}").sorted()
 }
+
+test "a long run through main prints the model's answers, up to its first bad line" (seed: u32)
+    with scenarios {
+  var cluster = Cluster(), model = Model(), workload = Workload(seed), input = "", stdout = ""
+  for at in 0..200 {
+    line = workload.next_line(cluster)
+    _ = respond(edit cluster, event.parse(line))
+    input.add(if at % 10 == 0 { "{line}\n\n" } else { "{line}\n" })
+    stdout.add("{model.respond(line)}\n")
+  }
+
+  with_tool(() => {
+    expect run_command("", input: input) == CommandResult { stdout }
+    expect run_command("", input: "{input}boot\nshow\n")
+      == CommandResult { exit_code: 2, stdout, stderr: "line 221: missing\n" }
+  })
+}
