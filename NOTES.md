@@ -15,6 +15,9 @@
 4. One permission takes a server down at most once, however often or late it arrives, and a probe
    never takes it down. (P2, P5)
 5. A refused event changes nothing.
+6. No ticket number is used twice, no server's last falls, and no `done` is ahead of its sender's
+   last. Rules 3 and 4 rest on this.
+7. Fewer than half of a group hold restart tickets.
 
 ## Other rules
 - Only LF ends a line, and only a space separates fields. A CR, a tab or a byte outside ASCII is

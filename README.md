@@ -22,29 +22,52 @@ That prints:
 It exits with 0 at the end of the input, and with 2 for a bad line or any argument.
 
 ## What's proved
-- The coordinator grants a restart exactly when R4 allows it, and then more than half of the group
-  is left with no open ticket. Otherwise the permission function gives R4's first reason (P1).
-- The receipt function takes a server down exactly for a restart ticket above its last, and the new
-  last is the greater of the two. Its answer, and whether it sends `done`, are those of R8 (P2).
-- Closing removes exactly that server's ticket with that number, if it's open, and otherwise changes
-  nothing (P3).
-- Open restart tickets never belong to two groups (the first half of P4).
-- A refused event changes no state.
+The proofs cover the cluster from its start through any events, in any order and at any size. They
+begin at an event that has been read, and stop at its reply, before that's worded.
+
+Whatever is lost, delayed, repeated, cut or crashed:
+- A restart is granted exactly when R4 allows it, and then more than half of the group is left with
+  no open ticket (P1). That's at the moment of the grant, as NOTES.md explains. At all times, fewer
+  than half of a group hold restart tickets.
+- Open restart tickets never belong to two groups (P4).
+- A server that a restart takes down keeps that ticket open until it's up again (P4). A ticket only
+  closes when its own server's `done`, with its own number, is delivered (P3).
+- Unless it crashes, a server only goes down for its open restart ticket, when that's above its
+  last. Its last then rises to that number and never falls, so no ticket takes it down twice (P2,
+  P5).
+- No ticket number or message id is used twice, and no `done` in flight is ahead of its sender's
+  last.
+
+Each event follows R1 to R13:
+- It's refused exactly when the rules say so, for their first reason, and then changes nothing.
+- Otherwise its answer, the messages that it sends, and the new state of C, the servers and the
+  network are those of the rules, and nothing else changes. For instance, a `group` adds just its
+  servers, in order, and a `tick` or C's boot resends exactly the open tickets, ascending.
+
+The permission, receipt and closing functions also meet P1, P2 and P3 for any input.
+
+No lookup or index in this program's code can fail, including in the reading and the wording.
 
 ## What's only tested
-- Reading lines, recording groups, resending tickets, carrying messages to the proved functions and
-  applying their results, crashes, cuts and printing. Random runs are compared with a plain model
-  after every event (P6).
-- A server that's down for a restart still has that ticket open (P4), and no ticket takes its server
-  down twice (P5). These are watched in random runs with every kind of fault, and in every order of
-  six requests, ticks, deliveries, copies, crashes and boots for one server that has been granted a
-  restart. In the random runs, all tickets close once the faults end.
+- Reading lines, wording replies, printing `show`, and main's loop and exit codes. The parser is
+  compared with a plain one on every short line of some good and bad fields. Random runs are
+  compared with a separate model's text after every event, and as a whole through main (P6). That
+  model also checks the proofs' reading of the rules.
+- That all tickets close once the faults end. This is tried after random runs with every kind of
+  fault, and from every state of three small worlds: one server with three tickets and three
+  messages in flight, and two servers, of one group or of two, with two of each. The worlds have
+  drops, copies, ticks, cuts, and crashes of the servers and C. These runs watch P4 and P5 too.
 - Size: the built program is run on over a million events, on 200,000 groups and on one group of
   400,001 servers. Each run takes about a second.
 
-Overflow of the counters, and lookups of a server that should exist, are checked at run time.
+Overflow of the counters, which no run reaches, is checked at run time. Nothing is proved about time
+or memory.
 
 ## The code
 The core is src/roster.stet (P1, P3), src/server.stet (P2) and src/coordinator.stet. The simulation
 is src/cluster.stet and src/network.stet. Lines are read by src/event.stet and worded by
 src/output.stet, and only src/main.stet does input and output.
+
+The claims about the whole cluster are on `Cluster` and `Cluster.apply`. They're written in the
+terms of src/rules.stet (R1 to R13) and src/safety.stet (P4, P5), which are never built. If an edit
+to an event is wrong, its proof can search for minutes before it fails, so run `stet test` first.
