@@ -80,11 +80,36 @@ fn fits(field: Str, slot: Str) -> Bool {
   }
 }
 
+// The one line that stands for this event.
+fn spell(event: Event) -> Text {
+  match event {
+    :group(name, servers) => "group {name} {servers.join(" ")}"
+    :restart(name) => "restart {name}"
+    :probe(name) => "probe {name}"
+    :tick => "tick"
+    :deliver(id) => "deliver {spell_id(id)}"
+    :duplicate(id) => "copy {spell_id(id)}"
+    :drop(id) => "drop {spell_id(id)}"
+    :crash(node) => "crash {spell_node(node)}"
+    :boot(node) => "boot {spell_node(node)}"
+    :cut(name) => "cut {name}"
+    :heal(name) => "heal {name}"
+    :show => "show"
+  }
+}
+
+fn spell_id(id: MessageId) -> Text { "m{id else panic("these lines have small ids")}" }
+
+fn spell_node(node: Node) -> Text {
+  if node is :server(name) { name } else { "C" }
+}
+
 // Checks the line, and all that can be made by adding up to `more` fields to it.
 fn compare_lines_from(line: Str, fields: [Text], more: Int) {
   var problem: BadLine? = none
   _ = parse(line) catch e { problem = e }
   expect (line, problem) == (line, problem_with(line))
+  if problem is none { expect spell(parse(line)) == line }
   if more == 0 { return }
   for field in fields { compare_lines_from("{line} {field}", fields, more - 1) }
 }
@@ -93,6 +118,18 @@ test "every short line of good and bad fields is judged as the spec says" {
   fields: List<Text> = ["", "a", "C", "m1", "m0", "m", "a_", "z".repeat(32), "z".repeat(33)]
   for verb in "group restart probe tick deliver copy drop crash boot cut heal show Show a".words() {
     compare_lines_from(verb, fields, 4)
+  }
+}
+
+test "a name of any length is read whole, wherever it stands" {
+  for size in 1..=32 {
+    for byte in name_bytes.bytes {
+      name = "{Char(byte)}".repeat(size)
+      compare_lines_from("group {name} {name} a {name}", [], 0)
+      for verb in "restart probe crash boot cut heal".words() {
+        compare_lines_from(verb, [name], 1)
+      }
+    }
   }
 }
 
