@@ -2,7 +2,9 @@
 import random
 import ./cluster { Cluster }
 
-const names: List<Text> = ["a", "b", "c", "d", "e", "f", "g", "h", "i", "j", "k", "l"]
+// Some look like other fields, and the two longest differ only in their last byte.
+const names: List<Text> = ["a", "b", "c", "d", "-", "0", "00", "m1", "none", "tick"]
+  + ["z".repeat(31) + "1", "z".repeat(31) + "2"]
 
 pub type Workload { rng: random.Rng }
 
