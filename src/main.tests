@@ -204,6 +204,19 @@ test "a CR or a byte-order mark makes a line bad" with scenarios {
   })
 }
 
+test "main trims no byte from a line, and skips no line that has one" with scenarios {
+  with_tool(() => {
+    for code in 0..256 {
+      byte = u8(code)
+      if byte == '\n' { continue }
+      for (before, after) in [("", ""), ("", "tick"), ("tick", "")] {
+        expect (code, run_command("", input: concat([before, [byte], after, "\ntick\n"])))
+          == (code, CommandResult { exit_code: 2, stderr: "line 1: malformed\n" })
+      }
+    }
+  })
+}
+
 test "empty input prints nothing, and the last LF is optional" with scenarios {
   with_tool(() => {
     expect run_command("", input: "") == CommandResult {}
