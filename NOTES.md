@@ -4,7 +4,20 @@
 - **Should a restart that's already granted be withdrawn when a probe then leaves its group short?**
   In a group of three, `restart a` and then `probe b` leave only c available, and a's ticket is
   still resent and obeyed. R5 and R6 say so, and the program follows them. So the majority is
-  promised at the moment of the grant, and not afterwards.
+  promised at the moment of the grant, and not afterwards. The alternative is to stop resending
+  that ticket while its group is short, though a copy in flight would still be obeyed.
+- **Should C remember a probe that it refuses as `pending`?** In a group of three, a restarts, boots
+  and crashes while its `done` is in flight. `probe a` is refused (R5), the old `done` frees a (R9),
+  and `restart b` is granted, which leaves only c up. So whoever suspects a server has to probe it
+  again once its ticket closes. The alternative is for a probe to follow the open ticket.
+- **Should there be a way to give up on a server that never comes back?** Only its own `done` closes
+  its restart ticket (R6, R9), so until it's back, every other group is refused `busy`. The
+  alternative is an event by which an operator retires the server.
+- **Should a file on standard input be read on if it grows during the run?** It's read up to the
+  size that it had at the start, and the run exits with 0. So lines added later are ignored, and a
+  `restart ab` that was only written as far as `restart a` restarts a. A file that shrinks stops the
+  run with exit code 1. The alternative is to read it like a pipe, which sees the added lines, but
+  takes a file that's cut short for a whole one. Use a pipe for events that are still being written.
 
 ## What must always hold
 1. A restart is never permitted unless a majority of the server's group is left, counting only
@@ -24,3 +37,5 @@
   part of its field, so CR LF input is a bad line.
 - A space at either end of a line is bad spacing, and so is a line of only spaces.
 - If standard input can't be read, the run stops with a message and exit code 1.
+- If standard output can't be written, the run ends with a message and exit code 101, or quietly
+  with 141 if it's a pipe that was closed.
