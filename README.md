@@ -23,20 +23,24 @@ It exits with 0 at the end of the input, and with 2 for a bad line or any argume
 
 ## What's proved
 The proofs cover the cluster from its start through any events, in any order and at any size. They
-begin at an event that has been read, and stop at its reply, before that's worded.
+begin at an event that has been read, and stop at its reply, before that's worded. They allow the
+program to panic in place of replying. Today it only does that if a counter overflows, which no run
+reaches, but the proofs wouldn't refuse a new call of `panic`.
 
 Whatever is lost, delayed, repeated, cut or crashed:
 - A restart is granted exactly when R4 allows it, and then more than half of the group is left with
-  no open ticket (P1). That's at the moment of the grant, as NOTES.md explains. At all times, fewer
-  than half of a group hold restart tickets.
+  no open ticket (P1). At all times, fewer than half of a group hold restart tickets.
 - Open restart tickets never belong to two groups (P4).
 - A server that a restart takes down keeps that ticket open until it's up again (P4). A ticket only
   closes when its own server's `done`, with its own number, is delivered (P3).
-- Unless it crashes, a server only goes down for its open restart ticket, when that's above its
-  last. Its last then rises to that number and never falls, so no ticket takes it down twice (P2,
-  P5).
-- No ticket number or message id is used twice, and no `done` in flight is ahead of its sender's
-  last.
+- Unless it crashes, a server only goes down for its open restart ticket, and no ticket takes it
+  down twice (P2, P5).
+- No ticket number or message id is given out twice, and no server reports `done` for a number
+  above the highest that it has received.
+
+**That doesn't mean that a majority is really up.** A server that has crashed or been cut counts as
+available until it's probed (R13), and a restart that's been granted goes ahead even if others fail
+afterwards. NOTES.md has the cases.
 
 Each event follows R1 to R13:
 - It's refused exactly when the rules say so, for their first reason, and then changes nothing.
@@ -50,9 +54,10 @@ No lookup or index in this program's code can fail, including in the reading and
 
 ## What's only tested
 - Reading lines, wording replies, printing `show`, and main's loop and exit codes. The parser is
-  compared with a plain one on every short line of some good and bad fields. Random runs are
-  compared with a separate model's text after every event, and as a whole through main (P6). That
-  model also checks the proofs' reading of the rules.
+  compared with a plain one on every short line of some good and bad fields, and each good line has
+  to be read as the event that it spells. Random runs are compared with a separate model's text
+  after every event, and as a whole through main (P6). That model also checks the proofs' reading of
+  the rules.
 - That all tickets close once the faults end. This is tried after random runs with every kind of
   fault, and from every state of three small worlds: one server with three tickets and three
   messages in flight, and two servers, of one group or of two, with two of each. The worlds have
@@ -60,8 +65,7 @@ No lookup or index in this program's code can fail, including in the reading and
 - Size: the built program is run on over a million events, on 200,000 groups and on one group of
   400,001 servers. Each run takes about a second.
 
-Overflow of the counters, which no run reaches, is checked at run time. Nothing is proved about time
-or memory.
+Nothing is proved about time or memory.
 
 ## The code
 The core is src/roster.stet (P1, P3), src/server.stet (P2) and src/coordinator.stet. The simulation
