@@ -1,23 +1,12 @@
 # Notes
 
 ## Open questions
-- **Should a restart that's already granted be withdrawn when a probe then leaves its group short?**
-  In a group of three, `restart a` and then `probe b` leave only c available, and a's ticket is
-  still resent and obeyed. R5 and R6 say so, and the program follows them. So the majority is
-  promised at the moment of the grant, and not afterwards. The alternative is to stop resending
-  that ticket while its group is short, though a copy in flight would still be obeyed.
-- **Should C remember a probe that it refuses as `pending`?** In a group of three, a restarts, boots
-  and crashes while its `done` is in flight. `probe a` is refused (R5), the old `done` frees a (R9),
-  and `restart b` is granted, which leaves only c up. So whoever suspects a server has to probe it
-  again once its ticket closes. The alternative is for a probe to follow the open ticket.
-- **Should there be a way to give up on a server that never comes back?** Only its own `done` closes
-  its restart ticket (R6, R9), so until it's back, every other group is refused `busy`. The
-  alternative is an event by which an operator retires the server.
-- **Should a file on standard input be read on if it grows during the run?** It's read up to the
-  size that it had at the start, and the run exits with 0. So lines added later are ignored, and a
-  `restart ab` that was only written as far as `restart a` restarts a. A file that shrinks stops the
-  run with exit code 1. The alternative is to read it like a pipe, which sees the added lines, but
-  takes a file that's cut short for a whole one. Use a pipe for events that are still being written.
+- **Should a roll stop when a server that it has restarted dies again?** The ticket wants a bad
+  release to stop at its first victim. It does if the victim never reports `done`, or if a group of
+  three or four has more servers waiting. But a victim that reports `done` and then dies is finished.
+  A larger group goes on while it has a quorum, and after a group's last restart the roll moves on,
+  or ends, without probing that server. R16 says so, and the program follows it. The alternative is
+  for a server to be finished only once it has answered a probe after its restart.
 
 ## What must always hold
 1. A restart is never permitted unless a majority of the server's group is left, counting only
@@ -31,8 +20,25 @@
 6. No ticket number is used twice, no server's last falls, and no `done` is ahead of its sender's
    last. Rules 3 and 4 rest on this.
 7. Fewer than half of a group hold restart tickets.
+8. A roll restarts a server only when no other restart is open, and a quorum of that server's
+   fellows have answered a probe that was opened since the roll began and since the last restart
+   closed. (P7)
+9. A roll restarts no server twice, and says `rolled` only when each server that wasn't skipped has
+   really gone down and come back since it began. (P8)
+10. Once faults end, a roll that isn't paused or halted finishes. (P9)
 
 ## Other rules
+- A granted restart is never withdrawn, since a copy may be in flight. It's still resent and obeyed
+  if a probe then leaves its group short, so the majority is promised at the moment of the grant.
+- A probe that's refused as `pending` isn't remembered. Whoever suspects the server has to probe it
+  again once its ticket closes.
+- There's no way to give up on a restart ticket. Until its server is back, every other group is
+  refused `busy`, and a roll waits.
+- A file on standard input is read up to the size that it had at the start, even if that's in the
+  middle of a line. Lines added later are ignored, and a file that shrinks stops the run with exit
+  code 1. Use a pipe for events that are still being written.
+- A skipped or finished server stays so if it's then restarted by hand.
+- `roll` with no groups present answers `rolling 0`, and ends at once.
 - Only LF ends a line, and only a space separates fields. A CR, a tab or a byte outside ASCII is
   part of its field, so CR LF input is a bad line.
 - A space at either end of a line is bad spacing, and so is a line of only spaces.
