@@ -66,6 +66,8 @@ pub type Answer =
   | down
   | up
   | state
+  | rolling(servers: Int)
+  | status
 
 pub data Reply { answer: Answer, sent: List<Message> = [] }
 
@@ -111,6 +113,12 @@ pub fn Cluster.apply(edit self, event: Event) -> Reply {
     :cut(name) => @cut(name)
     :heal(name) => @heal(name)
     :show => Reply { answer: :state }
+    :roll(groups) => Reply { answer: :rolling(@coordinator.start_roll(groups)) }
+    :halt => {
+      @coordinator.halt()
+      Reply { answer: :ok }
+    }
+    :status => Reply { answer: :status }
   }
 }
 

@@ -1,5 +1,6 @@
 // The coordinator, C, which opens and closes tickets. A crash loses none of its state (R1).
 import ./refusal { Refusal }
+import ./roll { Roll }
 import ./roster { Permission, Roster, restart_permission, ticket_permission }
 import ./ticket { Kind, Number, Ticket }
 
@@ -7,6 +8,7 @@ pub type Coordinator {
   pub readonly is_up: Bool = true,
   pub readonly next: Number = 1,
   pub readonly roster: Roster,
+  pub readonly roll: Roll? = none,
 }
   // Open restart tickets belong to at most one group (P4).
   claim every _, a in @roster.members {
@@ -127,4 +129,21 @@ pub fn Coordinator.boot(edit self) {
 
   if @is_up { fail Refusal.up }
   @is_up = true
+}
+
+// Rolls every group if none is listed. Returns the number of servers in the roll.
+pub fn Coordinator.start_roll(edit self, groups: [Text]) -> Int {
+  if not @is_up { fail Refusal.down }
+  if @roll is not none { fail Refusal.rolling }
+
+  started = if groups.is_empty() { Roll(@roster, @roster.groups()) } else { Roll(@roster, groups) }
+  size = started.lineup.entries.size
+  @roll = started
+  size
+}
+
+pub fn Coordinator.halt(edit self) {
+  if not @is_up { fail Refusal.down }
+  if @roll is none { fail Refusal.idle }
+  @roll = none
 }

@@ -18,6 +18,9 @@ pub type Event =
   | cut(Text)
   | heal(Text)
   | show
+  | roll(groups: List<Text>)
+  | halt
+  | status
 
 // A case's name is the word that's reported.
 pub type BadLine = missing | malformed
@@ -43,6 +46,9 @@ pub fn parse(line: [u8]) -> Event {
     "cut" => :cut(parse_name(only(operands)))
     "heal" => :heal(parse_name(only(operands)))
     "show" if operands.is_empty() => :show
+    "roll" => :roll(operands.map(operand => parse_name(operand)))
+    "halt" if operands.is_empty() => :halt
+    "status" if operands.is_empty() => :status
     else => fail BadLine.malformed
   }
 }

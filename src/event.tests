@@ -11,6 +11,10 @@ test "each event is read" {
   expect parse("cut a") == :cut("a")
   expect parse("heal a") == :heal("a")
   expect parse("show") == :show
+  expect parse("roll") == :roll([])
+  expect parse("roll h g h") == :roll(["h", "g", "h"])
+  expect parse("halt") == :halt
+  expect parse("status") == :status
 }
 
 test "bad spacing and an unknown event come before too few fields" {
@@ -51,12 +55,14 @@ test "a message id is a positive decimal of any size" {
 
 const forms =
   "group G S,restart S,probe S,tick,deliver M,copy M,drop M,crash X,boot X,cut S,heal S,show"
+    + ",roll,halt,status"
 
 // SPEC.md's checks on a line, in their order. It shares no code with the parser.
 fn problem_with(line: Str) -> BadLine? {
   if line.starts_with(" ") or line.ends_with(" ") or line.contains("  ") { return :malformed }
   fields = line.split(' ').list()
   form = forms.split(',').first_where(each => each.cut(' ').0 == fields[0]) else return :malformed
+  if form == "roll" and fields[1..].all(field => fits(field, "G")) { return none }
   slots = form.split(' ').list()
   if fields.size < slots.size { return :missing }
   if fields.size > slots.size and fields[0] != "group" { return :malformed }
@@ -95,6 +101,9 @@ fn spell(event: Event) -> Text {
     :cut(name) => "cut {name}"
     :heal(name) => "heal {name}"
     :show => "show"
+    :roll(groups) => "roll" + groups.map(group => " {group}").join("")
+    :halt => "halt"
+    :status => "status"
   }
 }
 
@@ -116,9 +125,9 @@ fn compare_lines_from(line: Str, fields: [Text], more: Int) {
 
 test "every short line of good and bad fields is judged as the spec says" {
   fields: List<Text> = ["", "a", "C", "m1", "m0", "m", "a_", "z".repeat(32), "z".repeat(33)]
-  for verb in "group restart probe tick deliver copy drop crash boot cut heal show Show a".words() {
-    compare_lines_from(verb, fields, 4)
-  }
+  verbs = "group restart probe tick deliver copy drop crash boot cut heal show Show a"
+    + " roll halt status"
+  for verb in verbs.words() { compare_lines_from(verb, fields, 4) }
 }
 
 test "a name of any length is read whole, wherever it stands" {
@@ -126,7 +135,7 @@ test "a name of any length is read whole, wherever it stands" {
     for byte in name_bytes.bytes {
       name = "{Char(byte)}".repeat(size)
       compare_lines_from("group {name} {name} a {name}", [], 0)
-      for verb in "restart probe crash boot cut heal".words() {
+      for verb in "restart probe crash boot cut heal roll".words() {
         compare_lines_from(verb, [name], 1)
       }
     }

@@ -245,13 +245,14 @@ test "an answer is printed before the next line arrives" with scenarios {
 }
 
 // Checks each answer and the state after it, and returns the answers without their numbers.
-fn compare_with_model(seed: u32, events: Int) -> Set<Text> {
-  var real = Cluster(), model = Model(), workload = Workload(seed), answers = Set<Text>()
+fn compare_with_model(seed: u32, events: Int, has_rolls: Bool = false) -> Set<Text> {
+  var real = Cluster(), model = Model(), workload = Workload(seed, has_rolls), answers = Set<Text>()
   for _ in 0..events {
     line = workload.next_line(real)
     answer = respond(edit real, event.parse(line))
     expect (line, answer) == (line, model.respond(line))
     expect respond(edit real, :show) == model.respond("show")
+    expect respond(edit real, :status) == model.respond("status")
     answers.add(answer.cut('\n').0.trim_chars(digits_and_space))
   }
 
@@ -269,6 +270,20 @@ test "the runs that are compared with the model reach every answer" {
     + "C up next,C down next,refused down,refused up,refused unknown,refused exists,"
     + "refused pending,refused busy,refused quorum,refused cut,refused whole"
   expect answers.keys().sorted() == expected.split(',').map(answer => "{answer}").sorted()
+}
+
+test "any run with rolls agrees with the model" (seed: u32) {
+  _ = compare_with_model(seed, 600, has_rolls: true)
+}
+
+test "the runs with rolls reach every answer about a roll" {
+  var answers = Set<Text>()
+  for seed in 0..20 {
+    answers.add_all(compare_with_model(u32(seed), 600, has_rolls: true))
+  }
+
+  expected = "rolling,idle,refused rolling,refused idle"
+  for answer in expected.split(',') { expect answers.has(answer) }
 }
 
 test "a long run through main prints the model's answers, up to its first bad line" (seed: u32)

@@ -4,6 +4,8 @@ type Node { group: Text, name: Text, is_up: Bool = true, is_cut: Bool = false, l
 type Open { server: Text, kind: Text, number: Int }
 type Packet { id: Text, from: Text, to: Text, kind: Text, number: Int }
 
+type Rolled { group: Text, name: Text, stage: Text = "waiting" }
+
 pub type Model {
   is_up: Bool = true,
   next: Int = 1,
@@ -11,7 +13,9 @@ pub type Model {
   tickets: List<Open> = [],  // in the order they were opened
   packets: List<Packet> = [],
   sent: Int = 0,
-  sends: Text = "",  // the lines that follow the current answer
+  sends: Text = "",     // the lines that follow the current answer
+  roll: Text = "idle",  // or "rolling"
+  rolled: List<Rolled> = [],
 }
 
 pub fn Model.new() -> Model { Model {} }
@@ -25,6 +29,11 @@ pub fn Model.respond(edit self, line: Str) -> Text {
     ["probe", server] => @open("probe", server)
     ["tick"] => @tick()
     ["show"] => @show()
+    ["status"] => @status()
+    ["roll" | "halt", ..] if not @is_up => "refused down"
+    ["roll", ..] => @start_roll(line.words().list()[1..])
+    ["halt"] if @roll == "idle" => "refused idle"
+    ["halt"] => @switch_roll("idle")
     [verb, "C"] => @switch_coordinator(verb)
     ["deliver" | "copy" | "drop", id] => @handle(line.cut(' ').0, id)
     [verb, server] => @switch_server(verb, server)
@@ -162,4 +171,37 @@ fn Model.show(self) -> Text {
 
   for packet in @packets { lines.push(packet.line()) }
   lines.join("\n")
+}
+
+fn Model.start_roll(edit self, listed: [Str]) -> Text {
+  if @roll != "idle" { return "refused rolling" }
+  var groups = listed.map(group => "{group}")
+  if listed.is_empty() {
+    for node in @nodes { _ = groups.push_unique(node.group) }
+  }
+
+  sizes = groups.map(group => @nodes.count(node => node.group == group))
+  if sizes.has(0) { return "refused unknown" }
+  if groups.any(a => groups.count(b => a == b) > 1) { return "refused exists" }
+  if sizes.has(1) or sizes.has(2) { return "refused quorum" }
+
+  @rolled = groups.flat_map(group => {
+    @nodes.filter(node => node.group == group).map(node => Rolled { group, name: node.name })
+  })
+
+  @roll = "rolling"
+  "rolling {@rolled.size}"
+}
+
+fn Model.switch_roll(edit self, state: Str) -> Text {
+  @roll = state
+  "ok"
+}
+
+fn Model.count(self, stage: Str) -> Int { @rolled.count(each => each.stage == stage) }
+
+fn Model.status(self) -> Text {
+  if @roll == "idle" { return "idle" }
+  left = @count("waiting") + @count("restarting")
+  "{@roll} {@count("finished")} {@count("skipped")} {left}"
 }

@@ -1,5 +1,6 @@
 // Words the lines that the program prints.
 import ./cluster { Cluster, Reply }
+import ./coordinator { Coordinator }
 import ./network { Message }
 import ./refusal { Refusal }
 import ./ticket { Ticket }
@@ -22,6 +23,8 @@ pub fn reply_text(reply: Reply, cluster: Cluster) -> Text {
     :down => "down"
     :up => "up"
     :state => state_text(cluster)
+    :rolling(servers) => "rolling {servers}"
+    :status => status_text(cluster.coordinator)
   }
 
   for message in reply.sent { text.add("\nsend {message_text(message)}") }
@@ -41,6 +44,11 @@ fn state_text(cluster: Cluster) -> Text {
 
   for message in cluster.network.messages() { text.add("\n{message_text(message)}") }
   text
+}
+
+fn status_text(coordinator: Coordinator) -> Text {
+  roll = coordinator.roll else return "idle"
+  "rolling {roll.lineup.finished} {roll.lineup.skipped} {roll.lineup.left()}"
 }
 
 fn up_or_down(is_up: Bool) -> Str {

@@ -7,8 +7,9 @@ import ./ticket { Ticket }
 
 pub data Member { group: Text, ticket: Ticket? = none }
 
-// How many of a group's members there are in all, with no ticket, and with a restart ticket.
-type Tally { size: Int = 0, available: Int = 0, restarting: Int = 0 }
+// Where a group begins in `members`, and how many it has in all, with no ticket, and with a restart
+// ticket.
+type Tally { first: Int, size: Int = 0, available: Int = 0, restarting: Int = 0 }
 
 pub type Roster {
   // By server name. Nothing is removed, so the order is that of the groups and of their lists.
@@ -102,10 +103,22 @@ pub fn Roster.add_group(edit self, group: Str, servers: [Text]) -> Bool {
 fn Roster.add_member(edit self, group: Str, server: Str) {
   require not @members.has(server)
 
+  edit tally = @tallies.get_or_insert(group, Tally { first: @members.size })
   @members[server] = Member { group }
-  edit tally = @tallies.get_or_insert(group, Tally {})
   tally.size += 1
   tally.available += 1
+}
+
+// Returns the groups in the order they were created.
+pub fn Roster.groups(self) -> List<Text> { @tallies.keys() }
+
+// Returns 0 if there's no such group.
+pub fn Roster.group_size(self, group: Str) -> Int { @tallies.get(group)?.size else 0 }
+
+// Returns a group's servers in the order they were listed.
+pub fn Roster.servers_of(self, group: Str) -> List<Text> {
+  tally = @tallies[group]
+  List.filled_by(tally.size, at => @members.key_at(tally.first + at))
 }
 
 pub type Permission = grant | refuse(Refusal)

@@ -6,12 +6,37 @@ import ./cluster { Cluster }
 const names: List<Text> = ["a", "b", "c", "d", "-", "0", "00", "m1", "none", "tick"]
   + ["z".repeat(31) + "1", "z".repeat(31) + "2"]
 
-pub type Workload { rng: random.Rng }
+pub type Workload { rng: random.Rng, has_rolls: Bool }
 
-pub fn Workload.new(seed: u32) -> Workload { Workload { rng: random.new(seed) } }
+pub fn Workload.new(seed: u32, has_rolls: Bool = false) -> Workload {
+  Workload { rng: random.new(seed), has_rolls }
+}
+
+pub fn Workload.next_line(edit self, cluster: Cluster) -> Text {
+  if @has_rolls { @roll_line(cluster) } else { @plain_line(cluster) }
+}
+
+// Most lines deliver a message or boot a server, since a roll needs many of those to get anywhere.
+fn Workload.roll_line(edit self, cluster: Cluster) -> Text {
+  match @rng.below(200) {
+    0..=9 => "roll" + List.filled_by(@rng.below(4), _ => " {@group(cluster)}").join("")
+    10 => "halt"
+    11..=14 => "status"
+    15..=69 => @plain_line(cluster)
+    70..=89 =>
+      "boot {cluster.servers.keys().first_where(name => not cluster.servers[name].is_up) else "C"}"
+    else => "deliver {@message(cluster)}"
+  }
+}
+
+// Usually names a group that exists.
+fn Workload.group(edit self, cluster: Cluster) -> Text {
+  name = @name()
+  cluster.coordinator.roster.members.get(name)?.group else name
+}
 
 // Recovery is likelier than a fault, so that a run keeps getting through restarts.
-pub fn Workload.next_line(edit self, cluster: Cluster) -> Text {
+fn Workload.plain_line(edit self, cluster: Cluster) -> Text {
   match @rng.below(100) {
     0..=5 => @group_line(cluster)
     6..=20 => "restart {@name()}"
