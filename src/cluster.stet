@@ -1,5 +1,5 @@
 // Simulates the coordinator, the servers and the network between them, one event at a time.
-import ./coordinator { Coordinator }
+import ./coordinator { Coordinator, Totals }
 import ./event { Event, MessageId, Node }
 import ./network { Body, Message, Network }
 import ./refusal { Refusal }
@@ -71,6 +71,9 @@ pub type Answer =
 
 pub data Reply { answer: Answer, sent: List<Message> = [] }
 
+// What a roll did after an event.
+pub data Progress { rolled: Totals? = none }
+
 pub fn Cluster.new() -> Cluster {
   claim result.coordinator.is_up and result.coordinator.next == 1 and result.servers.is_empty()
   claim result.network.next_id == 1 and every id: Int { result.network.message(id) is none }
@@ -114,13 +117,16 @@ pub fn Cluster.apply(edit self, event: Event) -> Reply {
     :heal(name) => @heal(name)
     :show => Reply { answer: :state }
     :roll(groups) => Reply { answer: :rolling(@coordinator.start_roll(groups)) }
-    :halt => {
-      @coordinator.halt()
+    :control(control) => {
+      @coordinator.control_roll(control)
       Reply { answer: :ok }
     }
     :status => Reply { answer: :status }
   }
 }
+
+// Takes the roll's steps, which follow each accepted event (R16).
+pub fn Cluster.advance_roll(edit self) -> Progress { Progress { rolled: @coordinator.end_roll() } }
 
 fn Cluster.add_group(edit self, group: Str, names: [Text]) -> Reply {
   @coordinator.add_group(group, names)

@@ -1,4 +1,5 @@
 // The coordinator, C, which opens and closes tickets. A crash loses none of its state (R1).
+import ./event { Control }
 import ./refusal { Refusal }
 import ./roll { Roll }
 import ./roster { Permission, Roster, restart_permission, ticket_permission }
@@ -80,6 +81,7 @@ pub fn Coordinator.open_ticket(edit self, server: Str, kind: Kind) -> Ticket {
   opened = Ticket { kind, number: @next }
   @roster.open(server, opened)
   @next = @next.checked_add(1) else panic("no run reaches 2^63 tickets")
+  if edit @roll is some(roll) { roll.note_opened(server, opened) }
   opened
 }
 
@@ -100,7 +102,9 @@ pub fn Coordinator.receive_done(edit self, server: Str, number: Number) -> Bool 
   claim result or identical(self, old self)
   claim @is_up == old @is_up and @next == old @next
 
-  @roster.close(server, number)
+  if not @roster.close(server, number) { return false }
+  if edit @roll is some(roll) { roll.note_closed(server) }
+  true
 }
 
 // Returns the tickets that a tick or a boot sends again, in order (R6).
@@ -142,8 +146,25 @@ pub fn Coordinator.start_roll(edit self, groups: [Text]) -> Int {
   size
 }
 
-pub fn Coordinator.halt(edit self) {
+pub fn Coordinator.control_roll(edit self, control: Control) {
   if not @is_up { fail Refusal.down }
-  if @roll is none { fail Refusal.idle }
+  edit roll = @roll else fail Refusal.idle
+  match control {
+    :skip(server) => roll.skip(server)
+    :pause => roll.pause()
+    :resume => roll.resume()
+    :halt => @roll = none
+  }
+}
+
+pub data Totals { finished: Int, skipped: Int }
+
+// Ends the roll if all its servers are finished or skipped (R16, step 1).
+pub fn Coordinator.end_roll(edit self) -> Totals? {
+  lineup = (try @roll).lineup
+  if lineup.left() > 0 { return none }
+
+  totals = Totals { finished: lineup.finished, skipped: lineup.skipped }
   @roll = none
+  totals
 }

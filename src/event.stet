@@ -5,6 +5,9 @@ pub type Node = coordinator | server(Text)
 // A message's id, or none if it's too large to belong to any message.
 pub type MessageId = Int?
 
+// What an operator can do to a roll that exists.
+pub type Control = skip(Text) | pause | resume | halt
+
 pub type Event =
   | group(name: Text, servers: List<Text>)
   | restart(Text)
@@ -19,7 +22,7 @@ pub type Event =
   | heal(Text)
   | show
   | roll(groups: List<Text>)
-  | halt
+  | control(Control)
   | status
 
 // A case's name is the word that's reported.
@@ -47,7 +50,10 @@ pub fn parse(line: [u8]) -> Event {
     "heal" => :heal(parse_name(only(operands)))
     "show" if operands.is_empty() => :show
     "roll" => :roll(operands.map(operand => parse_name(operand)))
-    "halt" if operands.is_empty() => :halt
+    "skip" => :control(:skip(parse_name(only(operands))))
+    "pause" if operands.is_empty() => :control(:pause)
+    "resume" if operands.is_empty() => :control(:resume)
+    "halt" if operands.is_empty() => :control(:halt)
     "status" if operands.is_empty() => :status
     else => fail BadLine.malformed
   }

@@ -13,7 +13,10 @@ test "each event is read" {
   expect parse("show") == :show
   expect parse("roll") == :roll([])
   expect parse("roll h g h") == :roll(["h", "g", "h"])
-  expect parse("halt") == :halt
+  expect parse("skip a") == :control(:skip("a"))
+  expect parse("pause") == :control(:pause)
+  expect parse("resume") == :control(:resume)
+  expect parse("halt") == :control(:halt)
   expect parse("status") == :status
 }
 
@@ -55,7 +58,7 @@ test "a message id is a positive decimal of any size" {
 
 const forms =
   "group G S,restart S,probe S,tick,deliver M,copy M,drop M,crash X,boot X,cut S,heal S,show"
-    + ",roll,halt,status"
+    + ",roll,skip S,pause,resume,halt,status"
 
 // SPEC.md's checks on a line, in their order. It shares no code with the parser.
 fn problem_with(line: Str) -> BadLine? {
@@ -102,7 +105,10 @@ fn spell(event: Event) -> Text {
     :heal(name) => "heal {name}"
     :show => "show"
     :roll(groups) => "roll" + groups.map(group => " {group}").join("")
-    :halt => "halt"
+    :control(:skip(name)) => "skip {name}"
+    :control(:pause) => "pause"
+    :control(:resume) => "resume"
+    :control(:halt) => "halt"
     :status => "status"
   }
 }
@@ -126,7 +132,7 @@ fn compare_lines_from(line: Str, fields: [Text], more: Int) {
 test "every short line of good and bad fields is judged as the spec says" {
   fields: List<Text> = ["", "a", "C", "m1", "m0", "m", "a_", "z".repeat(32), "z".repeat(33)]
   verbs = "group restart probe tick deliver copy drop crash boot cut heal show Show a"
-    + " roll halt status"
+    + " roll skip pause resume halt status"
   for verb in verbs.words() { compare_lines_from(verb, fields, 4) }
 }
 
@@ -135,7 +141,7 @@ test "a name of any length is read whole, wherever it stands" {
     for byte in name_bytes.bytes {
       name = "{Char(byte)}".repeat(size)
       compare_lines_from("group {name} {name} a {name}", [], 0)
-      for verb in "restart probe crash boot cut heal roll".words() {
+      for verb in "restart probe crash boot cut heal roll skip".words() {
         compare_lines_from(verb, [name], 1)
       }
     }

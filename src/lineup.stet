@@ -23,3 +23,14 @@ pub fn Lineup.add_group(edit self, servers: [Text]) {
 
 // How many servers are neither finished nor skipped.
 pub fn Lineup.left(self) -> Int { @entries.size - @finished - @skipped }
+
+// Returns none if the server isn't in the roll.
+pub fn Lineup.stage_of(self, server: Str) -> Stage? { @entries.get(server)?.stage }
+
+pub fn Lineup.set_stage(edit self, server: Str, stage: Stage) {
+  require @stage_of(server) is some(:waiting | :restarting)
+
+  @entries[server].stage = stage
+  if stage == :finished { @finished += 1 }
+  if stage == :skipped { @skipped += 1 }
+}

@@ -8,7 +8,9 @@ import ./output
 
 fn respond(edit cluster: Cluster, event: Event) -> Text {
   reply = cluster.apply(event) catch reason { return output.refusal_text(reason) }
-  output.reply_text(reply, cluster)
+  var text = output.reply_text(reply, cluster)
+  text.add(output.progress_text(cluster.advance_roll()))
+  text
 }
 
 // Returns the exit code.

@@ -188,6 +188,48 @@ test "refusals change nothing" with scenarios {
     """)
 }
 
+test "a paused roll counts restarts by hand, but not one from before it" with scenarios {
+  expect_transcript("""
+    > group g a b c
+    ok
+    > restart a
+    granted 1
+    send m1 C a restart 1
+    > roll
+    rolling 3
+    > pause
+    ok
+    > deliver m1
+    restarting 1
+    > boot a
+    up
+    send m2 a C done 1
+    > deliver m2
+    closed 1
+    > status
+    paused 0 0 3
+    > skip a
+    ok
+    > skip b
+    ok
+    > restart c
+    granted 2
+    send m3 C c restart 2
+    > skip c
+    refused unknown
+    > deliver m3
+    restarting 2
+    > boot c
+    up
+    send m4 c C done 2
+    > deliver m4
+    closed 2
+    rolled 1 2
+    > status
+    idle
+    """)
+}
+
 test "a bad line stops the run, and empty lines count towards its number" with scenarios {
   with_tool(() => {
     expect run_command("", input: "group g a b c\nrestart\ntick\n")
@@ -282,7 +324,7 @@ test "the runs with rolls reach every answer about a roll" {
     answers.add_all(compare_with_model(u32(seed), 600, has_rolls: true))
   }
 
-  expected = "rolling,idle,refused rolling,refused idle"
+  expected = "rolling,idle,paused,refused rolling,refused idle,refused paused"
   for answer in expected.split(',') { expect answers.has(answer) }
 }
 

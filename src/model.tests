@@ -14,7 +14,7 @@ pub type Model {
   packets: List<Packet> = [],
   sent: Int = 0,
   sends: Text = "",     // the lines that follow the current answer
-  roll: Text = "idle",  // or "rolling"
+  roll: Text = "idle",  // or "rolling" or "paused"
   rolled: List<Rolled> = [],
 }
 
@@ -30,9 +30,12 @@ pub fn Model.respond(edit self, line: Str) -> Text {
     ["tick"] => @tick()
     ["show"] => @show()
     ["status"] => @status()
-    ["roll" | "halt", ..] if not @is_up => "refused down"
+    ["roll" | "skip" | "pause" | "resume" | "halt", ..] if not @is_up => "refused down"
     ["roll", ..] => @start_roll(line.words().list()[1..])
-    ["halt"] if @roll == "idle" => "refused idle"
+    ["skip" | "pause" | "resume" | "halt", ..] if @roll == "idle" => "refused idle"
+    ["skip", server] => if @move(server, "waiting", "skipped") { "ok" } else { "refused unknown" }
+    ["pause"] => @switch_roll("paused")
+    ["resume"] => @switch_roll("rolling")
     ["halt"] => @switch_roll("idle")
     [verb, "C"] => @switch_coordinator(verb)
     ["deliver" | "copy" | "drop", id] => @handle(line.cut(' ').0, id)
@@ -40,6 +43,7 @@ pub fn Model.respond(edit self, line: Str) -> Text {
     else => panic("the tests only give the model good lines")
   }
 
+  if not answer.starts_with("refused") { @advance() }
   answer + @sends
 }
 
@@ -79,6 +83,7 @@ fn Model.open(edit self, kind: Str, server: Str) -> Text {
   number = @next
   @next += 1
   @tickets.push(Open { server, kind, number })
+  if kind == "restart" { _ = @move(server, "waiting", "restarting") }
   @send("C", server, kind, number)
   if kind == "restart" { "granted {number}" } else { "probing {number}" }
 }
@@ -108,7 +113,7 @@ fn Model.reach_coordinator(edit self, packet: Packet) -> Text {
   if not @is_up { return "lost" }
   at = @tickets.find_where(open => open.server == packet.from and open.number == packet.number)
     else return "ignored"
-  _ = @tickets.remove(at)
+  if @tickets.remove(at).kind == "restart" { _ = @move(packet.from, "restarting", "finished") }
   "closed {packet.number}"
 }
 
@@ -194,8 +199,22 @@ fn Model.start_roll(edit self, listed: [Str]) -> Text {
 }
 
 fn Model.switch_roll(edit self, state: Str) -> Text {
+  if @roll == state { return "refused {state}" }
   @roll = state
   "ok"
+}
+
+fn Model.move(edit self, server: Str, from: Str, to: Str) -> Bool {
+  at = @rolled.find_where(each => each.name == server and each.stage == from) else return false
+  @rolled[at].stage = to
+  true
+}
+
+fn Model.advance(edit self) {
+  if @roll != "idle" and @count("finished") + @count("skipped") == @rolled.size {
+    @roll = "idle"
+    @sends.add("\nrolled {@count("finished")} {@count("skipped")}")
+  }
 }
 
 fn Model.count(self, stage: Str) -> Int { @rolled.count(each => each.stage == stage) }

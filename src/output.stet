@@ -1,5 +1,5 @@
 // Words the lines that the program prints.
-import ./cluster { Cluster, Reply }
+import ./cluster { Cluster, Progress, Reply }
 import ./coordinator { Coordinator }
 import ./network { Message }
 import ./refusal { Refusal }
@@ -31,6 +31,12 @@ pub fn reply_text(reply: Reply, cluster: Cluster) -> Text {
   text
 }
 
+// Returns the lines that follow a reply, each with an LF before it.
+pub fn progress_text(progress: Progress) -> Text {
+  totals = progress.rolled else return ""
+  "\nrolled {totals.finished} {totals.skipped}"
+}
+
 fn state_text(cluster: Cluster) -> Text {
   coordinator = cluster.coordinator
   var text = "C {up_or_down(coordinator.is_up)} next {coordinator.next}"
@@ -48,7 +54,8 @@ fn state_text(cluster: Cluster) -> Text {
 
 fn status_text(coordinator: Coordinator) -> Text {
   roll = coordinator.roll else return "idle"
-  "rolling {roll.lineup.finished} {roll.lineup.skipped} {roll.lineup.left()}"
+  state = if roll.is_paused { "paused" } else { "rolling" }
+  "{state} {roll.lineup.finished} {roll.lineup.skipped} {roll.lineup.left()}"
 }
 
 fn up_or_down(is_up: Bool) -> Str {

@@ -11,3 +11,4 @@ pub type Refusal =
   | whole
   | idle
   | rolling
+  | paused

@@ -22,7 +22,10 @@ fn Workload.roll_line(edit self, cluster: Cluster) -> Text {
     0..=9 => "roll" + List.filled_by(@rng.below(4), _ => " {@group(cluster)}").join("")
     10 => "halt"
     11..=14 => "status"
-    15..=69 => @plain_line(cluster)
+    15..=20 => "skip {@name()}"
+    21..=22 => "pause"
+    23..=29 => "resume"
+    30..=69 => @plain_line(cluster)
     70..=89 =>
       "boot {cluster.servers.keys().first_where(name => not cluster.servers[name].is_up) else "C"}"
     else => "deliver {@message(cluster)}"
