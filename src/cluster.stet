@@ -72,7 +72,7 @@ pub type Answer =
 pub data Reply { answer: Answer, sent: List<Message> = [] }
 
 // What a roll did after an event.
-pub data Progress { rolled: Totals? = none }
+pub type Progress = rolled(Totals) | sent(List<Message>)
 
 pub fn Cluster.new() -> Cluster {
   claim result.coordinator.is_up and result.coordinator.next == 1 and result.servers.is_empty()
@@ -126,7 +126,10 @@ pub fn Cluster.apply(edit self, event: Event) -> Reply {
 }
 
 // Takes the roll's steps, which follow each accepted event (R16).
-pub fn Cluster.advance_roll(edit self) -> Progress { Progress { rolled: @coordinator.end_roll() } }
+pub fn Cluster.advance_roll(edit self) -> Progress {
+  if @coordinator.end_roll() is some(totals) { return :rolled(totals) }
+  :sent(@coordinator.open_roll_tickets().map(((name, open)) => @network.send(name, :request(open))))
+}
 
 fn Cluster.add_group(edit self, group: Str, names: [Text]) -> Reply {
   @coordinator.add_group(group, names)

@@ -77,6 +77,11 @@ pub fn Coordinator.open_ticket(edit self, server: Str, kind: Kind) -> Ticket {
   }
 
   if permission is :refuse(reason) { fail reason }
+  @issue(server, kind)
+}
+
+fn Coordinator.issue(edit self, server: Str, kind: Kind) -> Ticket {
+  proved require permission_for(self, server, kind) == :grant
 
   opened = Ticket { kind, number: @next }
   @roster.open(server, opened)
@@ -102,8 +107,9 @@ pub fn Coordinator.receive_done(edit self, server: Str, number: Number) -> Bool 
   claim result or identical(self, old self)
   claim @is_up == old @is_up and @next == old @next
 
+  ticket = @roster.members.get(server)?.ticket else return false
   if not @roster.close(server, number) { return false }
-  if edit @roll is some(roll) { roll.note_closed(server) }
+  if edit @roll is some(roll) { roll.note_closed(server, ticket, @next) }
   true
 }
 
@@ -133,6 +139,7 @@ pub fn Coordinator.boot(edit self) {
 
   if @is_up { fail Refusal.up }
   @is_up = true
+  if edit @roll is some(roll) { roll.forget_checks(@next) }
 }
 
 // Rolls every group if none is listed. Returns the number of servers in the roll.
@@ -140,7 +147,7 @@ pub fn Coordinator.start_roll(edit self, groups: [Text]) -> Int {
   if not @is_up { fail Refusal.down }
   if @roll is not none { fail Refusal.rolling }
 
-  started = if groups.is_empty() { Roll(@roster, @roster.groups()) } else { Roll(@roster, groups) }
+  started = Roll(@roster, if groups.is_empty() { @roster.groups() } else { groups }, @next)
   size = started.lineup.entries.size
   @roll = started
   size
@@ -152,7 +159,7 @@ pub fn Coordinator.control_roll(edit self, control: Control) {
   match control {
     :skip(server) => roll.skip(server)
     :pause => roll.pause()
-    :resume => roll.resume()
+    :resume => roll.resume(@next)
     :halt => @roll = none
   }
 }
@@ -167,4 +174,22 @@ pub fn Coordinator.end_roll(edit self) -> Totals? {
   totals = Totals { finished: lineup.finished, skipped: lineup.skipped }
   @roll = none
   totals
+}
+
+// Opens the probes and then the restart that the roll needs next (R16, steps 2 and 3).
+pub fn Coordinator.open_roll_tickets(edit self) -> List<(Text, Ticket)> {
+  roll = @roll else return []
+  if not @is_up or roll.is_paused or @roster.has_open_restart() { return [] }
+
+  // A server that's about to be probed can't be restarted, so that choice has to come second.
+  unchecked = roll.lineup.to_probe()
+  var opened = unchecked.map(server => (server, @issue(server, :probe)))
+
+  // R4 treats a group's servers with no ticket alike, so if it refuses the first, it refuses all.
+  if @roll?.lineup.to_restart() is some(server)
+      and restart_permission(@is_up, @roster, server) == :grant {
+    opened.push((server, @issue(server, :restart)))
+  }
+
+  opened
 }

@@ -9,7 +9,7 @@ import ./output
 fn respond(edit cluster: Cluster, event: Event) -> Text {
   reply = cluster.apply(event) catch reason { return output.refusal_text(reason) }
   var text = output.reply_text(reply, cluster)
-  text.add(output.progress_text(cluster.advance_roll()))
+  output.add_progress(edit text, cluster.advance_roll())
   text
 }
 

@@ -188,6 +188,38 @@ test "refusals change nothing" with scenarios {
     """)
 }
 
+test "a roll probes again any server whose probe is older than a restart's close" with scenarios {
+  expect_transcript("""
+    > group g a b c
+    ok
+    > group h x y z
+    ok
+    > restart x
+    granted 1
+    send m1 C x restart 1
+    > roll g
+    rolling 3
+    > probe b
+    probing 2
+    send m2 C b probe 2
+    > deliver m1
+    restarting 1
+    > boot x
+    up
+    send m3 x C done 1
+    > deliver m3
+    closed 1
+    send m4 C a probe 3
+    send m5 C c probe 4
+    > deliver m2
+    alive 2
+    send m6 b C done 2
+    > deliver m6
+    closed 2
+    send m7 C b probe 5
+    """)
+}
+
 test "a paused roll counts restarts by hand, but not one from before it" with scenarios {
   expect_transcript("""
     > group g a b c

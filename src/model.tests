@@ -16,6 +16,7 @@ pub type Model {
   sends: Text = "",     // the lines that follow the current answer
   roll: Text = "idle",  // or "rolling" or "paused"
   rolled: List<Rolled> = [],
+  checked: List<Text> = [],
 }
 
 pub fn Model.new() -> Model { Model {} }
@@ -83,7 +84,7 @@ fn Model.open(edit self, kind: Str, server: Str) -> Text {
   number = @next
   @next += 1
   @tickets.push(Open { server, kind, number })
-  if kind == "restart" { _ = @move(server, "waiting", "restarting") }
+  if kind == "restart" { _ = @move(server, "waiting", "restarting") } else { @checked.push(server) }
   @send("C", server, kind, number)
   if kind == "restart" { "granted {number}" } else { "probing {number}" }
 }
@@ -113,7 +114,11 @@ fn Model.reach_coordinator(edit self, packet: Packet) -> Text {
   if not @is_up { return "lost" }
   at = @tickets.find_where(open => open.server == packet.from and open.number == packet.number)
     else return "ignored"
-  if @tickets.remove(at).kind == "restart" { _ = @move(packet.from, "restarting", "finished") }
+  if @tickets.remove(at).kind == "restart" {
+    _ = @move(packet.from, "restarting", "finished")
+    @checked = []
+  }
+
   "closed {packet.number}"
 }
 
@@ -136,7 +141,11 @@ fn Model.switch_coordinator(edit self, verb: Str) -> Text {
   state = if verb == "boot" { "up" } else { "down" }
   if @is_up == (verb == "boot") { return "refused {state}" }
   @is_up = not @is_up
-  if @is_up { _ = @tick() }
+  if @is_up {
+    @checked = []
+    _ = @tick()
+  }
+
   state
 }
 
@@ -195,12 +204,14 @@ fn Model.start_roll(edit self, listed: [Str]) -> Text {
   })
 
   @roll = "rolling"
+  @checked = []
   "rolling {@rolled.size}"
 }
 
 fn Model.switch_roll(edit self, state: Str) -> Text {
   if @roll == state { return "refused {state}" }
   @roll = state
+  if state == "rolling" { @checked = [] }
   "ok"
 }
 
@@ -215,6 +226,21 @@ fn Model.advance(edit self) {
     @roll = "idle"
     @sends.add("\nrolled {@count("finished")} {@count("skipped")}")
   }
+
+  if @roll != "rolling" or not @is_up or @tickets.any(open => open.kind == "restart") { return }
+  members = @current_group()
+  for each in members {
+    if not @checked.has(each.name) and not @has_ticket(each.name) { _ = @open("probe", each.name) }
+  }
+
+  for each in members {
+    if each.stage == "waiting" and @open("restart", each.name).starts_with("granted") { return }
+  }
+}
+
+fn Model.current_group(self) -> List<Rolled> {
+  first = @rolled.first_where(each => each.stage == "waiting") else return []
+  @rolled.filter(each => each.group == first.group)
 }
 
 fn Model.count(self, stage: Str) -> Int { @rolled.count(each => each.stage == stage) }

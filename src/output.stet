@@ -27,14 +27,20 @@ pub fn reply_text(reply: Reply, cluster: Cluster) -> Text {
     :status => status_text(cluster.coordinator)
   }
 
-  for message in reply.sent { text.add("\nsend {message_text(message)}") }
+  add_sends(edit text, reply.sent)
   text
 }
 
-// Returns the lines that follow a reply, each with an LF before it.
-pub fn progress_text(progress: Progress) -> Text {
-  totals = progress.rolled else return ""
-  "\nrolled {totals.finished} {totals.skipped}"
+// Adds the lines that follow a reply, each with an LF before it.
+pub fn add_progress(edit text: Text, progress: Progress) {
+  match progress {
+    :rolled(totals) => text.add("\nrolled {totals.finished} {totals.skipped}")
+    :sent(messages) => add_sends(edit text, messages)
+  }
+}
+
+fn add_sends(edit text: Text, messages: [Message]) {
+  for message in messages { text.add("\nsend {message_text(message)}") }
 }
 
 fn state_text(cluster: Cluster) -> Text {

@@ -7,12 +7,12 @@ fn some_groups() -> Roster {
 }
 
 test "a roll takes its groups in the order given, and their servers as listed" {
-  expect Roll(some_groups(), ["h", "g"]).lineup.entries.keys()
+  expect Roll(some_groups(), ["h", "g"], 1).lineup.entries.keys()
     == ["z", "y", "x", "w", "c", "a", "b"]
 }
 
 test "a roll's refusals come in R14's order, wherever the group at fault stands" {
-  expect Roll(some_groups(), ["pair", "pair", "a"]) fails :unknown
-  expect Roll(some_groups(), ["pair", "g", "g"]) fails :exists
-  expect Roll(some_groups(), ["g", "pair"]) fails :quorum
+  expect Roll(some_groups(), ["pair", "pair", "a"], 1) fails :unknown
+  expect Roll(some_groups(), ["pair", "g", "g"], 1) fails :exists
+  expect Roll(some_groups(), ["g", "pair"], 1) fails :quorum
 }

@@ -121,6 +121,8 @@ pub fn Roster.servers_of(self, group: Str) -> List<Text> {
   List.filled_by(tally.size, at => @members.key_at(tally.first + at))
 }
 
+pub fn Roster.has_open_restart(self) -> Bool { @restarting > 0 }
+
 pub type Permission = grant | refuse(Refusal)
 
 // The checks that come before any ticket is opened, whether for a restart or a probe (R4, R5).
