@@ -179,7 +179,7 @@ pub fn Coordinator.end_roll(edit self) -> Totals? {
 // Opens the probes and then the restart that the roll needs next (R16, steps 2 and 3).
 pub fn Coordinator.open_roll_tickets(edit self) -> List<(Text, Ticket)> {
   roll = @roll else return []
-  if not @is_up or roll.is_paused or @roster.has_open_restart() { return [] }
+  if not @is_up or roll.is_paused or @roster.restarting.size > 0 { return [] }
 
   // A server that's about to be probed can't be restarted, so that choice has to come second.
   unchecked = roll.lineup.to_probe()
@@ -192,4 +192,10 @@ pub fn Coordinator.open_roll_tickets(edit self) -> List<(Text, Ticket)> {
   }
 
   opened
+}
+
+// Returns the open tickets that are restarts or belong to the current group, ascending (R17).
+pub fn Coordinator.tickets_in_the_way(self) -> List<(Text, Ticket)> {
+  roll = @roll else return []
+  @roster.tickets_of(Set.of(roll.lineup.awaited()).union(@roster.restarting))
 }

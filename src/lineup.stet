@@ -28,6 +28,7 @@ type Indexes {
   waiting: Places = SortedMap.new(),
   ready: Places = SortedMap.new(),  // waiting, and not pending
   unchecked: Places = SortedMap.new(),
+  pending: Places = SortedMap.new(),
   answered: Places = SortedMap.new(),
 }
 
@@ -35,6 +36,7 @@ fn Indexes.file(edit self, place: Int, entry: Entry) {
   mark(edit @waiting, place, entry.stage == :waiting)
   mark(edit @ready, place, entry.stage == :waiting and entry.contact != :pending)
   mark(edit @unchecked, place, entry.contact == :unchecked)
+  mark(edit @pending, place, entry.contact == :pending)
   mark(edit @answered, place, entry.contact == :answered)
 }
 
@@ -87,6 +89,9 @@ pub fn Lineup.forget_answers(edit self) {
 
 // Returns the current group's unchecked members that have no ticket, in listed order.
 pub fn Lineup.to_probe(self) -> List<Text> { @in_current_group(@indexes.unchecked) }
+
+// Returns the current group's members that have an open ticket, in listed order.
+pub fn Lineup.awaited(self) -> List<Text> { @in_current_group(@indexes.pending) }
 
 // Returns the current group's first waiting server that has no ticket.
 pub fn Lineup.to_restart(self) -> Text? {

@@ -220,6 +220,35 @@ test "a roll probes again any server whose probe is older than a restart's close
     """)
 }
 
+test "status lists restarts and the current group's tickets by number, and no others"
+    with scenarios {
+  expect_transcript("""
+    > group g a b c
+    ok
+    > group h v w x y z
+    ok
+    > probe c
+    probing 1
+    send m1 C c probe 1
+    > restart x
+    granted 2
+    send m2 C x restart 2
+    > probe y
+    probing 3
+    send m3 C y probe 3
+    > probe a
+    probing 4
+    send m4 C a probe 4
+    > roll
+    rolling 8
+    > status
+    rolling 0 0 8
+    open g c probe 1
+    open h x restart 2
+    open g a probe 4
+    """)
+}
+
 test "a paused roll counts restarts by hand, but not one from before it" with scenarios {
   expect_transcript("""
     > group g a b c

@@ -248,5 +248,14 @@ fn Model.count(self, stage: Str) -> Int { @rolled.count(each => each.stage == st
 fn Model.status(self) -> Text {
   if @roll == "idle" { return "idle" }
   left = @count("waiting") + @count("restarting")
-  "{@roll} {@count("finished")} {@count("skipped")} {left}"
+  var lines: List<Text> = ["{@roll} {@count("finished")} {@count("skipped")} {left}"]
+  for open in @tickets {
+    node =
+      @nodes.first_where(each => each.name == open.server) else panic("servers are never removed")
+    if open.kind == "restart" or @current_group().any(each => each.name == open.server) {
+      lines.push("open {node.group} {open.server} {open.kind} {open.number}")
+    }
+  }
+
+  lines.join("\n")
 }

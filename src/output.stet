@@ -61,7 +61,12 @@ fn state_text(cluster: Cluster) -> Text {
 fn status_text(coordinator: Coordinator) -> Text {
   roll = coordinator.roll else return "idle"
   state = if roll.is_paused { "paused" } else { "rolling" }
-  "{state} {roll.lineup.finished} {roll.lineup.skipped} {roll.lineup.left()}"
+  var text = "{state} {roll.lineup.finished} {roll.lineup.skipped} {roll.lineup.left()}"
+  for (name, ticket) in coordinator.tickets_in_the_way() {
+    text.add("\nopen {coordinator.roster.members[name].group} {name} {ticket_text(ticket)}")
+  }
+
+  text
 }
 
 fn up_or_down(is_up: Bool) -> Str {

@@ -14,9 +14,9 @@ type Tally { first: Int, size: Int = 0, available: Int = 0, restarting: Int = 0 
 pub type Roster {
   // By server name. Nothing is removed, so the order is that of the groups and of their lists.
   pub readonly members: Map<Text, Member> = Map(),
-  tallies: Map<Text, Tally> = Map(),  // by group name
-  holders: Set<Text> = Set(),         // the servers that have an open ticket
-  restarting: Int = 0,                // the open restart tickets of all groups
+  tallies: Map<Text, Tally> = Map(),           // by group name
+  holders: Set<Text> = Set(),                  // the servers that have an open ticket
+  pub readonly restarting: Set<Text> = Set(),  // those whose ticket is a restart
 }
   claim every _, member in @members { @tallies.has(member.group) }
   claim every group, tally in @tallies { tally.size == size_of(@members, group) }
@@ -24,9 +24,13 @@ pub type Roster {
   claim every _, tally in @tallies { tally.available + tally.restarting <= tally.size }
   claim every group, tally in @tallies { tally.available == available_in(@members, group) }
   claim every group, tally in @tallies { tally.restarting == restarting_in(@members, group) }
-  claim @restarting == @members.values().count(member => has_restart(member))
+  claim @restarting.size == @members.values().count(member => has_restart(member))
   claim every server: Text {
     @holders.has(server) == (ticket_in(@members, server) is not none)
+  }
+
+  claim every server: Text {
+    @restarting.has(server) == (ticket_in(@members, server)?.kind == :restart)
   }
 
 pub spec fn ticket_in(members: Map<Text, Member>, server: Str) -> Ticket? {
@@ -121,8 +125,6 @@ pub fn Roster.servers_of(self, group: Str) -> List<Text> {
   List.filled_by(tally.size, at => @members.key_at(tally.first + at))
 }
 
-pub fn Roster.has_open_restart(self) -> Bool { @restarting > 0 }
-
 pub type Permission = grant | refuse(Refusal)
 
 // The checks that come before any ticket is opened, whether for a restart or a probe (R4, R5).
@@ -161,7 +163,7 @@ pub fn restart_permission(is_up: Bool, roster: Roster, server: Str) -> Permissio
 
   if ticket_permission(is_up, roster, server) is :refuse(reason) { return :refuse(reason) }
   tally = roster.tallies[roster.members[server].group]
-  if roster.restarting > tally.restarting { return :refuse(:busy) }
+  if roster.restarting.size > tally.restarting { return :refuse(:busy) }
 
   // The server has no ticket, so it's one of those that the tally counts as available.
   if tally.available - 1 < tally.size / 2 + 1 { return :refuse(:quorum) }
@@ -200,7 +202,7 @@ pub fn Roster.open(edit self, server: Str, ticket: Ticket) {
   tally.available -= 1
   if ticket.kind == :restart {
     tally.restarting += 1
-    @restarting += 1
+    @restarting.add(server)
   }
 
   @holders.add(server)
@@ -221,7 +223,7 @@ pub fn Roster.close(edit self, server: Str, number: Int) -> Bool {
   tally.available += 1
   if ticket.kind == :restart {
     tally.restarting -= 1
-    @restarting -= 1
+    @restarting.swap_remove(server)
   }
 
   _ = @holders.swap_remove(server)
@@ -242,8 +244,15 @@ pub fn Roster.open_tickets(self) -> List<(Text, Ticket)> {
   claim lists_open_tickets(result, @members)
   claim result.sorted((a, b) => a.1.number < b.1.number)
 
+  @tickets_of(@holders)
+}
+
+// The same, for just these servers, which all have a ticket.
+pub fn Roster.tickets_of(self, servers: Set<Text>) -> List<(Text, Ticket)> {
+  proved require every server in servers { ticket_in(@members, server) is not none }
+
   var open = List<(Text, Ticket)>()
-  for server in @holders { open.push((server, @members[server].ticket else never)) }
+  for server in servers { open.push((server, @members[server].ticket else never)) }
 
   open.sort_by_int(((_, ticket)) => ticket.number)
   open
