@@ -1,4 +1,6 @@
-// Watches the cluster for the harm that must never happen, without using the model (P4, P5).
+// Watches the cluster for the harm that must never happen, without using the model (P4, P5, and
+// P7 to P9).
+import ./cluster { Answer, Progress }
 import ./ticket { Ticket }
 import ./workload { Workload }
 
@@ -6,12 +8,28 @@ type Watched {
   cluster: Cluster = Cluster(),
   down_for: Map<Text, Int> = Map(),  // the ticket of each server that's down for a restart
   used: Set<Int> = Set(),            // the tickets that have taken a server down
+  roll: WatchedRoll? = none,
+  rolls_ended: Int = 0,
+}
+
+// What has really happened since a roll began. It never looks at the roll's own records.
+type WatchedRoll {
+  servers: Set<Text>,  // those that weren't skipped
+  is_paused: Bool = false,
+  fresh_from: Int,               // the first ticket since the start or a restart's close
+  answered: Set<Text> = Set(),   // those whose answer to a fresh probe has reached C
+  asked: Set<Text> = Set(),      // those that the roll has restarted
+  went_down: Set<Text> = Set(),  // for a restart
+  came_back: Set<Text> = Set(),
 }
 
 // Finds restarts by which servers went down, and not by what the cluster answered.
 fn Watched.step(edit self, next: Event) {
   before = copy @cluster.servers
-  _ = @cluster.apply(next) catch _ { return }
+  tickets = @cluster.coordinator.roster.open_tickets()
+  reply = @cluster.apply(next) catch _ { return }
+  @follow_roll(next, reply.answer, tickets)
+  progress = @cluster.advance_roll()
   for name, was in before {
     now = @cluster.servers[name]
     if now.is_up { _ = @down_for.swap_remove(name) }
@@ -19,10 +37,70 @@ fn Watched.step(edit self, next: Event) {
       expect not @used.has(now.last)
       @used.add(now.last)
       @down_for[name] = now.last
+      if edit @roll is some(roll) { roll.went_down.add(name) }
+    }
+
+    if now.is_up and edit @roll is some(roll) and roll.went_down.has(name) {
+      roll.came_back.add(name)
     }
   }
 
   @check_tickets()
+  @check_progress(progress)
+}
+
+// `tickets` are those that were open before the event.
+fn Watched.follow_roll(edit self, next: Event, answer: Answer, tickets: [(Text, Ticket)]) {
+  next_ticket = @cluster.coordinator.next
+  if next is :roll(groups) {
+    members = @cluster.coordinator.roster.members
+    listed = members.filter((_, member) => groups.is_empty() or groups.has(member.group))
+    @roll = WatchedRoll { servers: Set.of(listed.keys()), fresh_from: next_ticket }
+  }
+
+  edit roll = @roll else return
+  if answer is :closed(number) {
+    (name, closed) =
+      tickets.first_where(((_, open)) => open.number == number) else panic("not open")
+    if closed.kind == :restart {
+      roll.fresh_from = next_ticket
+      roll.answered.clear()
+    } else if number >= roll.fresh_from and @cluster.servers[name].last == number {
+      roll.answered.add(name)
+    }
+  }
+
+  match next {
+    :control(:skip(name)) => _ = roll.servers.swap_remove(name)
+    :control(:pause) => roll.is_paused = true
+    :control(:resume) => roll.is_paused = false
+    :control(:halt) => @roll = none
+    else => {}
+  }
+}
+
+fn Watched.check_progress(edit self, progress: Progress) {
+  match progress {
+    :rolled(totals) => {
+      roll = @roll.take() else panic("there was no roll to end")
+      expect roll.came_back.has_all(roll.servers) and totals.finished == roll.servers.size
+      @rolls_ended += 1
+    }
+    :sent(messages) => for message in messages {
+      expect @roll?.is_paused == false
+      if message.body is :request(Ticket { kind: :restart, .. }) { @check_restart(message.server) }
+    }
+  }
+}
+
+fn Watched.check_restart(edit self, server: Str) {
+  edit roll = @roll else panic("there was no roll to restart it")
+  expect roll.servers.has(server) and roll.asked.add(server)
+
+  members = @cluster.coordinator.roster.members
+  expect members.count((_, member) => member.ticket?.kind == :restart) == 1
+  group = members.filter((_, member) => member.group == members[server].group).keys()
+  expect 2 * group.count(name => name != server and roll.answered.has(name)) > group.size
 }
 
 fn Watched.check_tickets(self) {
@@ -64,6 +142,62 @@ test "random faults never break the promises, and all tickets close once they en
   expect watched.cluster.coordinator.roster.members.all((_, member) => member.ticket is none)
 }
 
+// Once faults end, only a pause keeps a roll from finishing (P9).
+fn Watched.finish_roll(edit self) {
+  @recover()
+  expect @roll?.is_paused != false
+  @step(:control(:resume))
+  @recover()
+  expect @roll is none and @cluster.coordinator.roll is none
+}
+
+fn watch_rolls(seed: u32) -> Watched {
+  var watched = Watched {}, workload = Workload(seed, has_rolls: true)
+  for _ in 0..600 {
+    watched.step(event.parse(workload.next_line(watched.cluster)))
+  }
+
+  watched
+}
+
+test "random faults never break a roll's promises, and it finishes once they end" (seed: u32) {
+  var watched = watch_rolls(seed)
+  watched.finish_roll()
+}
+
+test "the random runs get through whole rolls" {
+  expect List.filled_by(20, seed => watch_rolls(u32(seed)).rolls_ended).sum() >= 20
+}
+
+// Tries every row of up to `length` faults or commands, and then lets the roll finish.
+fn disturb(watched: Watched, length: Int) {
+  var finished = copy watched
+  finished.finish_roll()
+  if length == 0 { return }
+
+  var events = events_about(["a", "b"], watched.cluster)
+  events.extend([:control(:skip("a")), :control(:skip("b")), :control(:pause), :control(:resume)])
+  for next in events {
+    var after = copy watched
+    after.step(next)
+    disturb(after, length - 1)
+  }
+}
+
+test "no two faults or commands in a row, at any point in a roll, break its promises" {
+  set_time_limit(120s)
+  var watched = Watched {}
+  watched.step(:group("g", each(["a", "b", "c"], ["c", "a", "d", "b", "e"])))
+  watched.step(:roll([]))
+  while watched.cluster.network.messages().first() is some(message) {
+    disturb(watched, 2)
+    watched.step(:deliver(message.id))
+    watched.step(:boot(:server(message.server)))
+  }
+
+  expect watched.rolls_ended == 1
+}
+
 // Tries every order of the events that concern one server, up to the given length.
 fn explore(watched: Watched, length: Int) {
   if length == 0 { return }
@@ -92,9 +226,9 @@ test "no short order of repeats, delays and crashes breaks the promises" {
 // A small world, whose limits leave it finitely many states. Events only name the `active` servers.
 data World { active: List<Text>, max_tickets: Int, max_in_flight: Int }
 
-fn World.events(self, cluster: Cluster) -> List<Event> {
+fn events_about(servers: [Text], cluster: Cluster) -> List<Event> {
   var events: List<Event> = [:tick, :crash(:coordinator), :boot(:coordinator)]
-  for name in @active {
+  for name in servers {
     events.extend([:restart(name), :probe(name), :cut(name), :heal(name)])
     events.extend([:crash(:server(name)), :boot(:server(name))])
   }
@@ -133,7 +267,7 @@ fn World.search(self) -> Int {
   var seen = Set.of([@key(start)]), waiting: List<Watched> = [start], most_down = 0
   while waiting.pop() is some(watched) {
     most_down = max(most_down, watched.down_for.size)
-    for next in @events(watched.cluster) {
+    for next in events_about(@active, watched.cluster) {
       var after = copy watched
       after.step(next)
       if @allows(after.cluster) and seen.add(@key(after)) { waiting.push(after) }

@@ -4,6 +4,7 @@ would run past the time limit."""
 import os
 import subprocess
 import time
+from itertools import chain, count
 
 COUNT = 200_000
 
@@ -63,5 +64,83 @@ def many_groups():
     yield "drop m" + "9" * 10_000_000, "refused unknown"
 
 
+class Tickets:
+    """Numbers the tickets and messages of a run in which nothing is lost."""
+
+    def __init__(self):
+        self.numbers, self.ids, self.open = count(1), count(1), {}
+
+    def send(self, kind, servers):
+        for server in servers:
+            self.open[server] = kind, next(self.numbers), next(self.ids)
+            yield "send m{3} C {0} {1} {2}".format(server, *self.open[server])
+
+    def answer(self, server, *then):
+        """Closes the server's ticket. Each of `then` gives lines that the roll prints after that."""
+        kind, number, request = self.open.pop(server)
+        reply = next(self.ids)
+        done = f"send m{reply} {server} C done {number}"
+        if kind == "probe":
+            yield f"deliver m{request}", f"alive {number}", done
+        else:
+            yield f"deliver m{request}", f"restarting {number}"
+            yield f"boot {server}", "up", done
+        yield f"deliver m{reply}", f"closed {number}", *chain(*then)
+
+
+def whole_roll():
+    groups = [[f"a{n}", f"b{n}", f"c{n}"] for n in range(100_000)]
+    tickets = Tickets()
+    for n, group in enumerate(groups):
+        yield f"group g{n} " + " ".join(group), "ok"
+    yield "roll", "rolling 300000", *tickets.send("probe", groups[0])
+    for at in range(300_000):
+        a, b, c = group = groups[at // 3]
+        server = group[at % 3]
+        yield from tickets.answer(a)
+        yield from tickets.answer(b)
+        yield from tickets.answer(c, tickets.send("restart", [server]))
+        number = tickets.open[server][1]
+        yield "status", f"rolling {at} 0 {300_000 - at}", f"open g{at // 3} {server} restart {number}"
+        if at == 299_999:
+            yield from tickets.answer(server, ["rolled 300000 0"])
+        else:
+            yield from tickets.answer(server, tickets.send("probe", groups[(at + 1) // 3]))
+
+
+def roll_of_one_large_group():
+    """The last server is the only one left waiting, and the last to answer."""
+    servers = [f"s{n}" for n in range(COUNT)]
+    tickets = Tickets()
+    yield "group g " + " ".join(servers), "ok"
+    yield "roll g", f"rolling {COUNT}", *tickets.send("probe", servers)
+    for server in servers[:-1]:
+        yield f"skip {server}", "ok"
+    for server in servers[:-1]:
+        yield from tickets.answer(server)
+    for _ in servers:
+        yield "status", f"rolling 0 {COUNT - 1} 1", f"open g {servers[-1]} probe {COUNT}"
+    yield "pause", "ok"
+    yield "resume", "ok", *tickets.send("probe", servers[:-1])
+    for _ in servers:
+        yield "pause", "ok"
+        yield "resume", "ok"
+    yield f"skip {servers[-1]}", "ok", f"rolled 0 {COUNT}"
+
+
+def many_small_rolls():
+    """Each leaves its probes open."""
+    tickets = Tickets()
+    for n in range(COUNT // 2):
+        group = [f"a{n}", f"b{n}", f"c{n}"]
+        yield f"group g{n} " + " ".join(group), "ok"
+        yield f"roll g{n}", "rolling 3", *tickets.send("probe", group)
+        yield "status", "rolling 0 0 3", *(f"open g{n} {s} probe {tickets.open[s][1]}" for s in group)
+        yield "halt", "ok"
+
+
 check("one large group", one_large_group())
 check("many groups", many_groups())
+check("a whole roll", whole_roll())
+check("a roll of one large group", roll_of_one_large_group())
+check("many small rolls", many_small_rolls())
