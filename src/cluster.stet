@@ -3,6 +3,7 @@ import ./coordinator { Coordinator, Totals }
 import ./event { Event, MessageId, Node }
 import ./network { Body, Message, Network }
 import ./refusal { Refusal }
+import ./roll_rules
 import ./roster { ticket_in }
 import ./rules
 import ./safety
@@ -31,6 +32,14 @@ pub type Cluster {
     }
   }
 
+  // A server that a roll takes to have answered has really received one of its fresh tickets.
+  claim every name, state in @servers {
+    if @coordinator.roll is some(roll) and @coordinator.has_answered(name) {
+      state.last >= roll.checks_from
+    }
+  }
+
+  claim every pub method { safety.restarts_really_happen(old self, self) }
   claim every pub method { safety.numbers_are_never_reused(old self, self) }
   claim every pub method { safety.lasts_never_fall(old self, self) }
   claim every pub method { safety.restarts_stay_open(old self, self) }
@@ -76,12 +85,13 @@ pub type Progress = rolled(Totals) | sent(List<Message>)
 
 pub fn Cluster.new() -> Cluster {
   claim result.coordinator.is_up and result.coordinator.next == 1 and result.servers.is_empty()
+  claim result.coordinator.roll is none
   claim result.network.next_id == 1 and every id: Int { result.network.message(id) is none }
 
   Cluster { coordinator: Coordinator(), servers: Map(), network: Network() }
 }
 
-// Fails with a Refusal if the event is refused.
+// Fails with a Refusal if the event is refused. Otherwise `advance_roll` has to follow.
 pub fn Cluster.apply(edit self, event: Event) -> Reply {
   claim succeeds == (rules.refusal_of(old self, event) is none)
   claim if fails Refusal(reason) { reason == rules.refusal_of(old self, event) }
@@ -89,6 +99,7 @@ pub fn Cluster.apply(edit self, event: Event) -> Reply {
 
   claim if succeeds { result.answer == rules.answer_to(old self, event) }
   claim if succeeds { rules.coordinator_follows(old self, event, @coordinator) }
+  claim if succeeds { rules.roll_follows(old self, event, @coordinator) }
   claim if succeeds {
     every name: Text {
       @servers.get(name) == rules.server_after(old self, event, name)
@@ -127,8 +138,24 @@ pub fn Cluster.apply(edit self, event: Event) -> Reply {
 
 // Takes the roll's steps, which follow each accepted event (R16).
 pub fn Cluster.advance_roll(edit self) -> Progress {
+  claim identical(@servers, old @servers)
+  claim (result is :rolled(_)) == roll_rules.is_complete(old @coordinator)
+  claim match result {
+    :rolled(totals) => rules.roll_ends(old self, totals, self)
+    :sent(sent) => rules.roll_sends(old self, sent, self)
+  }
+
+  claim safety.roll_restarts_safely(old self, self)
+
   if @coordinator.end_roll() is some(totals) { return :rolled(totals) }
-  :sent(@coordinator.open_roll_tickets().map(((name, open)) => @network.send(name, :request(open))))
+  opened = @coordinator.open_roll_tickets()
+  sent = opened.map(((name, open)) => @network.send(name, :request(open)))
+  prove sent.size == opened.size and rules.carries(old @network, none, sent, @network)
+  prove every i, (name, open) in opened {
+    sent[i].server == name and sent[i].body == :request(open)
+  }
+
+  :sent(sent)
 }
 
 fn Cluster.add_group(edit self, group: Str, names: [Text]) -> Reply {

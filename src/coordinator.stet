@@ -1,7 +1,9 @@
 // The coordinator, C, which opens and closes tickets. A crash loses none of its state (R1).
 import ./event { Control }
+import ./lineup { Stage, count_in }
 import ./refusal { Refusal }
-import ./roll { Roll }
+import ./roll { Roll, groups_stay_whole, matches_roster }
+import ./roll_rules
 import ./roster { Permission, Roster, restart_permission, ticket_permission }
 import ./ticket { Kind, Number, Ticket }
 
@@ -37,6 +39,21 @@ pub type Coordinator {
 
   claim every method { @next >= old @next }
 
+  // A roll's records agree with the roster.
+  claim if @roll is some(roll) {
+    roll.checks_from <= @next and matches_roster(roll.lineup.entries, @roster.members)
+  }
+
+// None if there's no roll, or the server isn't in it.
+pub spec fn Coordinator.stage_of(self, server: Str) -> Stage? {
+  @roll?.lineup.entries.get(server)?.stage
+}
+
+// The server is in the roll, is checked and has no open ticket.
+pub spec fn Coordinator.has_answered(self, server: Str) -> Bool {
+  @roll?.lineup.entries.get(server)?.contact == :answered
+}
+
 pub fn Coordinator.new() -> Coordinator { Coordinator { roster: Roster() } }
 
 pub fn Coordinator.add_group(edit self, group: Str, servers: [Text]) {
@@ -48,7 +65,7 @@ pub fn Coordinator.add_group(edit self, group: Str, servers: [Text]) {
     succeeds and roster.gained_group(old @roster.members, @roster.members, group, servers)
   }
 
-  claim @is_up == old @is_up and @next == old @next
+  claim @is_up == old @is_up and @next == old @next and identical(@roll, old @roll)
   claim if fails { identical(self, old self) }
 
   if not @is_up { fail Refusal.down }
@@ -66,6 +83,12 @@ pub fn Coordinator.open_ticket(edit self, server: Str, kind: Kind) -> Ticket {
     result == Ticket { kind, number: old @next }
       and @next == old @next + 1
       and roster.changed_ticket(old @roster.members, @roster.members, server, result)
+      and roll_rules.roll_saw_open(old self, self, server, kind)
+  }
+
+  claim if succeeds and kind == :restart {
+    group = @roster.members[server].group
+    2 * roster.available_in(@roster.members, group) > roster.size_of(@roster.members, group)
   }
 
   claim @is_up == old @is_up
@@ -77,16 +100,16 @@ pub fn Coordinator.open_ticket(edit self, server: Str, kind: Kind) -> Ticket {
   }
 
   if permission is :refuse(reason) { fail reason }
-  @issue(server, kind)
-}
-
-fn Coordinator.issue(edit self, server: Str, kind: Kind) -> Ticket {
-  proved require permission_for(self, server, kind) == :grant
 
   opened = Ticket { kind, number: @next }
   @roster.open(server, opened)
   @next = @next.checked_add(1) else panic("no run reaches 2^63 tickets")
-  if edit @roll is some(roll) { roll.note_opened(server, opened) }
+  if edit @roll is some(roll) {
+    spec was = roll.lineup.entries
+    roll.note_opened(server, opened)
+    proof groups_stay_whole(was, roll.lineup.entries, old @roster.members, @roster.members)
+  }
+
   opened
 }
 
@@ -104,12 +127,18 @@ pub fn Coordinator.receive_done(edit self, server: Str, number: Number) -> Bool 
     roster.changed_ticket(old @roster.members, @roster.members, server, none)
   }
 
+  claim if result { roll_rules.roll_saw_close(old self, self, server) }
   claim result or identical(self, old self)
   claim @is_up == old @is_up and @next == old @next
 
   ticket = @roster.members.get(server)?.ticket else return false
   if not @roster.close(server, number) { return false }
-  if edit @roll is some(roll) { roll.note_closed(server, ticket, @next) }
+  if edit @roll is some(roll) {
+    spec was = roll.lineup.entries
+    roll.note_closed(server, ticket, @next)
+    proof groups_stay_whole(was, roll.lineup.entries, old @roster.members, @roster.members)
+  }
+
   true
 }
 
@@ -135,15 +164,34 @@ pub fn Coordinator.crash(edit self) {
 
 pub fn Coordinator.boot(edit self) {
   claim if old @is_up { fails Refusal.up } else { succeeds }
-  claim identical(self, Coordinator { ..old self, is_up: true })
+  claim identical(self, Coordinator { ..old self, is_up: true, roll: @roll })
+  claim if succeeds {
+    @roll?.is_paused == old @roll?.is_paused and roll_rules.checks_began_again(old self, self)
+  }
+
+  claim if fails { identical(self, old self) }
 
   if @is_up { fail Refusal.up }
   @is_up = true
-  if edit @roll is some(roll) { roll.forget_checks(@next) }
+  if edit @roll is some(roll) {
+    spec was = roll.lineup.entries
+    roll.forget_checks(@next)
+    proof groups_stay_whole(was, roll.lineup.entries, @roster.members, @roster.members)
+  }
 }
 
 // Rolls every group if none is listed. Returns the number of servers in the roll.
 pub fn Coordinator.start_roll(edit self, groups: [Text]) -> Int {
+  claim if roll_rules.roll_refusal(old self, groups) is some(reason) {
+    fails Refusal(given) and given == reason and identical(self, old self)
+  } else {
+    succeeds
+      and result == roll_rules.roll_size(old self, groups)
+      and roll_rules.roll_began(self, groups)
+  }
+
+  claim identical(self, Coordinator { ..old self, roll: @roll })
+
   if not @is_up { fail Refusal.down }
   if @roll is not none { fail Refusal.rolling }
 
@@ -154,13 +202,27 @@ pub fn Coordinator.start_roll(edit self, groups: [Text]) -> Int {
 }
 
 pub fn Coordinator.control_roll(edit self, control: Control) {
+  claim if roll_rules.control_refusal(old self, control) is some(reason) {
+    fails Refusal(given) and given == reason
+  } else {
+    succeeds and roll_rules.obeyed(old self, control, self)
+  }
+
+  claim identical(self, Coordinator { ..old self, roll: @roll })
+  claim if fails { identical(self, old self) }
+
   if not @is_up { fail Refusal.down }
   edit roll = @roll else fail Refusal.idle
+  spec was = roll.lineup.entries
   match control {
     :skip(server) => roll.skip(server)
     :pause => roll.pause()
     :resume => roll.resume(@next)
     :halt => @roll = none
+  }
+
+  proof if @roll is some(now) {
+    groups_stay_whole(was, now.lineup.entries, @roster.members, @roster.members)
   }
 }
 
@@ -168,6 +230,18 @@ pub data Totals { finished: Int, skipped: Int }
 
 // Ends the roll if all its servers are finished or skipped (R16, step 1).
 pub fn Coordinator.end_roll(edit self) -> Totals? {
+  claim (result is not none) == roll_rules.is_complete(old self)
+  claim if result is some(totals) and old @roll is some(roll) {
+    entries = roll.lineup.entries
+    totals.finished == count_in(entries, :finished)
+      and totals.skipped == count_in(entries, :skipped)
+  }
+
+  claim identical(self, Coordinator {
+    ..old self,
+    roll: if result is none { old @roll } else { none },
+  })
+
   lineup = (try @roll).lineup
   if lineup.left() > 0 { return none }
 
@@ -178,24 +252,55 @@ pub fn Coordinator.end_roll(edit self) -> Totals? {
 
 // Opens the probes and then the restart that the roll needs next (R16, steps 2 and 3).
 pub fn Coordinator.open_roll_tickets(edit self) -> List<(Text, Ticket)> {
-  roll = @roll else return []
-  if not @is_up or roll.is_paused or @roster.restarting.size > 0 { return [] }
-
-  // A server that's about to be probed can't be restarted, so that choice has to come second.
-  unchecked = roll.lineup.to_probe()
-  var opened = unchecked.map(server => (server, @issue(server, :probe)))
-
-  // R4 treats a group's servers with no ticket alike, so if it refuses the first, it refuses all.
-  if @roll?.lineup.to_restart() is some(server)
-      and restart_permission(@is_up, @roster, server) == :grant {
-    opened.push((server, @issue(server, :restart)))
+  claim roll_rules.opened_in_order(old self, result, self)
+  claim if result.size == 0 { identical(self, old self) } else { roll_rules.is_roll_free(old self) }
+  claim every (server, _) in result { (old self).stage_of(server) is not none }
+  claim every server, member in @roster.members {
+    if roster.has_restart(member)
+        and roster.ticket_in(old @roster.members, server) != member.ticket {
+      (old self).stage_of(server) == :waiting
+        and roll_rules.is_vouched_for(self, server)
+        and every name, other in @roster.members { name == server or not roster.has_restart(other) }
+    }
   }
 
+  roll = @roll else return []
+  if not @is_up or roll.is_paused or @roster.restarting.size > 0 { return [] }
+  group = roll.lineup.current_group() else return []
+
+  unchecked = roll.lineup.members_with(group, :unchecked)
+  var opened = List<(Text, Ticket)>()
+  for at, server in unchecked {
+    invariant opened.size == at and roll_rules.opened_in_order(old self, opened, self)
+    invariant every i, (name, ticket) in opened { name == unchecked[i] and ticket.kind == :probe }
+
+    invariant every i in at..unchecked.size {
+      @roster.members.get(unchecked[i]) is some(member) and member.ticket is none
+    }
+
+    probe = @open_ticket(server, :probe) catch _ { never }
+    opened.push((server, probe))
+  }
+
+  // R4 treats a group's servers with no ticket alike, so if it refuses the first, it refuses all.
+  server = @roll?.lineup.first_ready(group) else return opened
+  spec members = @roster.members
+  spec home = members[server].group
+  prove every name, member in members {
+    if member.group == home and member.ticket is none { @has_answered(name) }
+  } by {
+    prove if member.group == home { @roll?.lineup.entries.get(name)?.group == group }
+  }
+
+  restart = @open_ticket(server, :restart) catch _ { return opened }
+  prove roll_rules.is_vouched_for(self, server)
+  opened.push((server, restart))
   opened
 }
 
 // Returns the open tickets that are restarts or belong to the current group, ascending (R17).
 pub fn Coordinator.tickets_in_the_way(self) -> List<(Text, Ticket)> {
   roll = @roll else return []
-  @roster.tickets_of(Set.of(roll.lineup.awaited()).union(@roster.restarting))
+  group = roll.lineup.current_group() else return @roster.tickets_of(@roster.restarting)
+  @roster.tickets_of(Set.of(roll.lineup.members_with(group, :pending)).union(@roster.restarting))
 }

@@ -21,6 +21,7 @@ pub type Roster {
   claim every _, member in @members { @tallies.has(member.group) }
   claim every group, tally in @tallies { tally.size == size_of(@members, group) }
   claim every _, tally in @tallies { tally.size > 0 }
+  claim every group, tally in @tallies { is_listed_at(@members, group, tally.first, tally.size) }
   claim every _, tally in @tallies { tally.available + tally.restarting <= tally.size }
   claim every group, tally in @tallies { tally.available == available_in(@members, group) }
   claim every group, tally in @tallies { tally.restarting == restarting_in(@members, group) }
@@ -45,7 +46,14 @@ pub spec fn size_of(members: Map<Text, Member>, group: Str) -> Int {
   members.values().count(member => member.group == group)
 }
 
-spec fn available_in(members: Map<Text, Member>, group: Str) -> Int {
+// These positions hold the group's members, and no others do.
+spec fn is_listed_at(members: Map<Text, Member>, group: Str, first: Int, size: Int) -> Bool {
+  0 <= first and first + size <= members.size and every at in 0..members.size {
+    (members.value_at(at).group == group) == (first <= at < first + size)
+  }
+}
+
+pub spec fn available_in(members: Map<Text, Member>, group: Str) -> Int {
   members.values().count(member => member.group == group and member.ticket is none)
 }
 
@@ -95,6 +103,16 @@ pub fn Roster.new() -> Roster { Roster {} }
 pub fn Roster.add_group(edit self, group: Str, servers: [Text]) -> Bool {
   claim result == is_new_group(old @members, group, servers)
   claim if result { gained_group(old @members, @members, group, servers) }
+  claim if result {
+    restarting_in(@members, group) == 0 and size_of(@members, group) == servers.size
+  }
+
+  claim every other: Text {
+    other == group
+      or (size_of(@members, other) == size_of(old @members, other)
+        and restarting_in(@members, other) == restarting_in(old @members, other))
+  }
+
   claim result or identical(self, old self)
 
   if @tallies.has(group) or servers.any(server => @members.has(server)) { return false }
@@ -106,6 +124,7 @@ pub fn Roster.add_group(edit self, group: Str, servers: [Text]) -> Bool {
 
 fn Roster.add_member(edit self, group: Str, server: Str) {
   require not @members.has(server)
+  proved require if @tallies.get(group) is some(tally) { tally.first + tally.size == @members.size }
 
   edit tally = @tallies.get_or_insert(group, Tally { first: @members.size })
   @members[server] = Member { group }
@@ -114,13 +133,26 @@ fn Roster.add_member(edit self, group: Str, server: Str) {
 }
 
 // Returns the groups in the order they were created.
-pub fn Roster.groups(self) -> List<Text> { @tallies.keys() }
+pub fn Roster.groups(self) -> List<Text> {
+  claim every group: Text { result.has(group) == (size_of(@members, group) > 0) }
+  claim result.all_distinct(group => group)
+
+  @tallies.keys()
+}
 
 // Returns 0 if there's no such group.
-pub fn Roster.group_size(self, group: Str) -> Int { @tallies.get(group)?.size else 0 }
+pub fn Roster.group_size(self, group: Str) -> Int {
+  claim result == size_of(@members, group)
+
+  @tallies.get(group)?.size else 0
+}
 
 // Returns a group's servers in the order they were listed.
 pub fn Roster.servers_of(self, group: Str) -> List<Text> {
+  proved require size_of(@members, group) > 0
+  claim result.size == size_of(@members, group) and result.all_distinct(server => server)
+  claim every name: Text { result.has(name) == (@members.get(name)?.group == group) }
+
   tally = @tallies[group]
   List.filled_by(tally.size, at => @members.key_at(tally.first + at))
 }
@@ -192,6 +224,8 @@ pub fn Roster.open(edit self, server: Str, ticket: Ticket) {
   claim every group: Text {
     is_restarting = ticket.kind == :restart and @members[server].group == group
     size_of(@members, group) == size_of(old @members, group)
+      and available_in(@members, group)
+        == available_in(old @members, group) - if @members[server].group == group { 1 } else { 0 }
       and restarting_in(@members, group)
         == restarting_in(old @members, group) + if is_restarting { 1 } else { 0 }
   }
@@ -212,6 +246,11 @@ pub fn Roster.open(edit self, server: Str, ticket: Ticket) {
 pub fn Roster.close(edit self, server: Str, number: Int) -> Bool {
   claim result == (ticket_in(old @members, server) is some(open) and open.number == number)
   claim if result { changed_ticket(old @members, @members, server, none) }
+  claim every group: Text {
+    size_of(@members, group) == size_of(old @members, group)
+      and restarting_in(@members, group) <= restarting_in(old @members, group)
+  }
+
   claim result or identical(self, old self)
 
   edit member = @members.get(server) else return false
@@ -250,6 +289,16 @@ pub fn Roster.open_tickets(self) -> List<(Text, Ticket)> {
 // The same, for just these servers, which all have a ticket.
 pub fn Roster.tickets_of(self, servers: Set<Text>) -> List<(Text, Ticket)> {
   proved require every server in servers { ticket_in(@members, server) is not none }
+  claim every (server, ticket) in result {
+    servers.has(server) and ticket_in(@members, server) == ticket
+  }
+
+  claim every server in servers {
+    ticket_in(@members, server) is some(ticket) and result.has((server, ticket))
+  }
+
+  claim result.all_distinct(((server, _)) => server)
+  claim result.sorted((a, b) => a.1.number < b.1.number)
 
   var open = List<(Text, Ticket)>()
   for server in servers { open.push((server, @members[server].ticket else never)) }

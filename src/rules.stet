@@ -1,10 +1,12 @@
 // SPEC.md's rules for one event, as terms for the claims on `Cluster.apply`. `was` and `now` are
 // the cluster before and after the event.
 import ./cluster { Answer, Cluster, Server, open_ticket_of }
-import ./coordinator { Coordinator, permission_for }
+import ./coordinator { Coordinator, Totals, permission_for }
 import ./event { Event, MessageId }
+import ./lineup { count_in }
 import ./network { Body, Message, Network }
 import ./refusal { Refusal }
+import ./roll_rules
 import ./roster { changed_ticket, gained_group, is_new_group }
 import ./server { Receipt, receipt }
 import ./ticket { Kind, Number, Ticket }
@@ -26,6 +28,8 @@ pub spec fn refusal_of(was: Cluster, next: Event) -> Refusal? {
     :boot(:server(name)) if was.servers[name].is_up => :up
     :cut(name) if was.servers[name].is_cut => :cut
     :heal(name) if not was.servers[name].is_cut => :whole
+    :roll(groups) => roll_rules.roll_refusal(was.coordinator, groups)
+    :control(control) => roll_rules.control_refusal(was.coordinator, control)
     else => none
   }
 }
@@ -85,6 +89,8 @@ pub spec fn answer_to(was: Cluster, happened: Event) -> Answer {
     :crash(_) => :down
     :boot(_) => :up
     :show => :state
+    :roll(groups) => :rolling(roll_rules.roll_size(was.coordinator, groups))
+    :status => :status
     else => :ok
   }
 }
@@ -113,6 +119,26 @@ pub spec fn coordinator_follows(was: Cluster, happened: Event, now: Coordinator)
   }
 
   identical(now.roster, before.roster)
+}
+
+// What the event itself does to the roll, before the roll takes its steps (R14, R15).
+pub spec fn roll_follows(was: Cluster, happened: Event, now: Coordinator) -> Bool {
+  before = was.coordinator
+  if opened(was, happened) is some((name, open)) {
+    return roll_rules.roll_saw_open(before, now, name, open.kind)
+  }
+
+  if closed(was, happened) is some((name, _)) {
+    return roll_rules.roll_saw_close(before, now, name)
+  }
+
+  match happened {
+    :roll(groups) => roll_rules.roll_began(now, groups)
+    :control(control) => roll_rules.obeyed(before, control, now)
+    :boot(:coordinator) =>
+      now.roll?.is_paused == before.roll?.is_paused and roll_rules.checks_began_again(before, now)
+    else => identical(now.roll, before.roll)
+  }
 }
 
 // The state of a server after the event.
@@ -196,5 +222,38 @@ pub spec fn carries(was: Network, gone: Message?, sent: [Message], now: Network)
       if id < was.next_id {
         now.message(id) == if gone?.id == id { none } else { was.message(id) }
       }
+    }
+}
+
+// No server is left, so the roll has ended with its totals, and nothing else has changed (R16).
+pub spec fn roll_ends(was: Cluster, totals: Totals, now: Cluster) -> Bool {
+  entries = was.coordinator.roll?.lineup.entries else return false
+  every _, entry in entries { entry.stage is :finished | :skipped }
+    and totals.finished == count_in(entries, :finished)
+    and totals.skipped == count_in(entries, :skipped)
+    and now.coordinator.roll is none
+    and now.coordinator.is_up == was.coordinator.is_up
+    and now.coordinator.next == was.coordinator.next
+    and identical(now.coordinator.roster, was.coordinator.roster)
+    and identical(now.network, was.network)
+}
+
+// Each message is a new ticket for one of the roll's servers, and only a roll that's free to act
+// sends any. No other ticket or message has changed (R16).
+pub spec fn roll_sends(was: Cluster, sent: [Message], now: Cluster) -> Bool {
+  (sent.size == 0 or roll_rules.is_roll_free(was.coordinator))
+    and (sent.size > 0 or identical(now.coordinator, was.coordinator))
+    and roll_rules.only_opened_tickets(was.coordinator, now.coordinator)
+    and now.coordinator.next == was.coordinator.next + sent.size
+    and carries(was.network, none, sent, now.network)
+    and every i, message in sent {
+      message.body is :request(request)
+        and request.number == was.coordinator.next + i
+        and open_ticket_of(now.coordinator, message.server) == request
+        and was.coordinator.stage_of(message.server) is not none
+    }
+    and every name: Text {
+      open_ticket_of(now.coordinator, name) == open_ticket_of(was.coordinator, name)
+        or any message in sent { message.server == name }
     }
 }

@@ -1,9 +1,11 @@
-// The harm that must never happen to a server (P4, P5), as terms for the claims in cluster.stet.
+// The harm that must never happen to a server (P4, P5, P7, P8), as terms for the claims in
+// cluster.stet.
 //
 // They compare the cluster before and after one event, and find a restart by which server went
 // down, and not by what the cluster answered.
 import ./cluster { Cluster, open_ticket_of }
 import ./event { Event }
+import ./roster { available_in, has_restart, size_of }
 
 // The server is down with its last ticket, a restart, still open, and nothing in flight can close
 // it.
@@ -66,6 +68,42 @@ pub spec fn numbers_are_never_reused(was: Cluster, now: Cluster) -> Bool {
     if open_ticket_of(now.coordinator, name) is some(open)
         and open_ticket_of(was.coordinator, name) != open {
       was.coordinator.next <= open.number < now.coordinator.next
+    }
+  }
+}
+
+// A restart ticket only closes once its server has gone down for it and come back. The server's
+// last starts below the ticket's number, and only reaches it as the server goes down.
+pub spec fn restarts_really_happen(was: Cluster, now: Cluster) -> Bool {
+  every name, before in was.servers {
+    if open_ticket_of(was.coordinator, name) is some(open) and open.kind == :restart {
+      if before.last < open.number and now.servers.get(name)?.last != before.last {
+        now.servers.get(name) is some(after)
+          and (after.last < open.number or (before.is_up and is_down_for_restart(now, name)))
+      }
+        and if open_ticket_of(now.coordinator, name) != open {
+          before.last == open.number and not is_down_for_restart(was, name)
+        }
+    }
+  }
+}
+
+// If the roll's steps restart a server, it was waiting, and no other restart is open. More than
+// half of its group have no ticket, and each of those has really received one since the checks
+// began.
+pub spec fn roll_restarts_safely(was: Cluster, now: Cluster) -> Bool {
+  members = now.coordinator.roster.members
+  every name, member in members {
+    if has_restart(member) and open_ticket_of(was.coordinator, name) != member.ticket {
+      was.coordinator.roll is some(roll)
+        and was.coordinator.stage_of(name) == :waiting
+        and 2 * available_in(members, member.group) > size_of(members, member.group)
+        and every other, fellow in members {
+          (other == name or not has_restart(fellow))
+            and if fellow.group == member.group and fellow.ticket is none {
+              now.servers.get(other) is some(state) and state.last >= roll.checks_from
+            }
+        }
     }
   }
 }
