@@ -146,6 +146,7 @@ pub fn Cluster.advance_roll(edit self) -> Progress {
   }
 
   claim safety.roll_restarts_safely(old self, self)
+  claim safety.roll_is_never_idle(@coordinator)
 
   if @coordinator.end_roll() is some(totals) { return :rolled(totals) }
   opened = @coordinator.open_roll_tickets()

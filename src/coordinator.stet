@@ -1,10 +1,11 @@
 // The coordinator, C, which opens and closes tickets. A crash loses none of its state (R1).
 import ./event { Control }
-import ./lineup { Stage, count_in }
+import ./lineup { Span, Stage, count_in }
 import ./refusal { Refusal }
 import ./roll { Roll, groups_stay_whole, matches_roster }
 import ./roll_rules
 import ./roster { Permission, Roster, restart_permission, ticket_permission }
+import ./safety
 import ./ticket { Kind, Number, Ticket }
 
 pub type Coordinator {
@@ -264,16 +265,31 @@ pub fn Coordinator.open_roll_tickets(edit self) -> List<(Text, Ticket)> {
     }
   }
 
+  claim if not roll_rules.is_complete(old self) { safety.roll_is_never_idle(self) }
+
   roll = @roll else return []
   if not @is_up or roll.is_paused or @roster.restarting.size > 0 { return [] }
   group = roll.lineup.current_group() else return []
 
-  unchecked = roll.lineup.members_with(group, :unchecked)
+  var opened = @probe_unchecked(group)
+  if @restart_first(group) is some(restart) { opened.push(restart) }
+  opened
+}
+
+fn Coordinator.probe_unchecked(edit self, group: Span) -> List<(Text, Ticket)> {
+  proved require roll_rules.is_turn_of(self, group)
+  claim roll_rules.is_turn_of(self, group) and roll_rules.is_all_checked(self, group)
+  claim roll_rules.opened_in_order(old self, result, self)
+  claim if result.size == 0 { identical(self, old self) }
+  claim every (server, ticket) in result {
+    (old self).stage_of(server) is not none and ticket.kind == :probe
+  }
+
+  unchecked = (@roll else never).lineup.members_with(group, :unchecked)
   var opened = List<(Text, Ticket)>()
   for at, server in unchecked {
     invariant opened.size == at and roll_rules.opened_in_order(old self, opened, self)
     invariant every i, (name, ticket) in opened { name == unchecked[i] and ticket.kind == :probe }
-
     invariant every i in at..unchecked.size {
       @roster.members.get(unchecked[i]) is some(member) and member.ticket is none
     }
@@ -282,20 +298,41 @@ pub fn Coordinator.open_roll_tickets(edit self) -> List<(Text, Ticket)> {
     opened.push((server, probe))
   }
 
-  // R4 treats a group's servers with no ticket alike, so if it refuses the first, it refuses all.
-  server = @roll?.lineup.first_ready(group) else return opened
+  opened
+}
+
+// R4 treats a group's servers with no ticket alike, so if it refuses the first, it refuses all.
+fn Coordinator.restart_first(edit self, group: Span) -> (Text, Ticket)? {
+  proved require roll_rules.is_turn_of(self, group) and roll_rules.is_all_checked(self, group)
+  claim if result is some((server, ticket)) {
+    ticket == Ticket { kind: :restart, number: old @next }
+      and @next == old @next + 1
+      and @is_up
+      and roster.ticket_in(old @roster.members, server) is none
+      and roster.changed_ticket(old @roster.members, @roster.members, server, ticket)
+      and roll_rules.roll_saw_open(old self, self, server, :restart)
+      and (old self).stage_of(server) == :waiting
+      and roll_rules.is_vouched_for(self, server)
+  } else {
+    identical(self, old self)
+  }
+
+  claim safety.roll_is_never_idle(self)
+
+  server = try (@roll else never).lineup.first_ready(group)
   spec members = @roster.members
   spec home = members[server].group
   prove every name, member in members {
-    if member.group == home and member.ticket is none { @has_answered(name) }
-  } by {
-    prove if member.group == home { @roll?.lineup.entries.get(name)?.group == group }
+    if member.group == home { @roll?.lineup.entries.get(name)?.group == group }
   }
 
-  restart = @open_ticket(server, :restart) catch _ { return opened }
-  prove roll_rules.is_vouched_for(self, server)
-  opened.push((server, restart))
-  opened
+  prove roster.size_of(members, home) >= 3
+  proof if every _, member in members { member.group != home or member.ticket is none } {
+    roster.an_idle_group_permits_a_restart(members, server)
+  }
+
+  restart = @open_ticket(server, :restart) catch _ { return none }
+  (server, restart)
 }
 
 // Returns the open tickets that are restarts or belong to the current group, ascending (R17).

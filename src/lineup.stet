@@ -249,6 +249,12 @@ pub fn Lineup.first_ready(self, group: Span) -> Text? {
       and entry.contact != :pending
   }
 
+  claim if result is none and @is_current(group) {
+    every _, entry in @entries {
+      if entry.group == group and entry.stage == :waiting { entry.contact == :pending }
+    }
+  }
+
   place = (try @indexes.ready.first()).key
   if @entries.value_at(place).group == group { @entries.key_at(place) } else { none }
 }

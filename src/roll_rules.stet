@@ -2,6 +2,7 @@
 // cluster. `was` and `now` are the coordinator before and after a change.
 import ./coordinator { Coordinator }
 import ./event { Control }
+import ./lineup { Span }
 import ./refusal { Refusal }
 import ./roll { by_rule_14 }
 import ./roster { available_in, has_restart, names_in, size_of, ticket_in }
@@ -106,6 +107,18 @@ pub spec fn is_roll_free(coordinator: Coordinator) -> Bool {
   coordinator.is_up
     and coordinator.roll?.is_paused == false
     and every _, member in coordinator.roster.members { not has_restart(member) }
+}
+
+// The roll is free to act, and this is its current group.
+pub spec fn is_turn_of(coordinator: Coordinator, group: Span) -> Bool {
+  is_roll_free(coordinator) and coordinator.roll is some(roll) and roll.lineup.is_current(group)
+}
+
+// Each of the group's servers has answered, or has an open ticket.
+pub spec fn is_all_checked(coordinator: Coordinator, group: Span) -> Bool {
+  coordinator.roll is some(roll) and every _, entry in roll.lineup.entries {
+    entry.group != group or entry.contact != :unchecked
+  }
 }
 
 // Some servers that had no ticket may have one now, and the roll has noted that. That's all.

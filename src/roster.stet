@@ -218,6 +218,16 @@ pub spec fn by_rule_4(is_up: Bool, members: Map<Text, Member>, server: Str) -> P
   if fellows < size_of(members, member.group) / 2 + 1 { :refuse(:quorum) } else { :grant }
 }
 
+// With no restart open, only a ticket in its own group holds back one of three or more servers.
+pub proof fn an_idle_group_permits_a_restart(members: Map<Text, Member>, server: Str) {
+  require members.has(server) and size_of(members, members[server].group) >= 3
+  require every _, other in members {
+    not has_restart(other) and (other.group != members[server].group or other.ticket is none)
+  }
+
+  claim by_rule_4(true, members, server) == :grant
+}
+
 pub fn Roster.open(edit self, server: Str, ticket: Ticket) {
   require @members.get(server) is some(member) and member.ticket is none
   claim changed_ticket(old @members, @members, server, ticket)

@@ -1,9 +1,10 @@
-// The harm that must never happen to a server (P4, P5, P7, P8), as terms for the claims in
+// The harm that must never happen to a server (P4, P5, P7 to P9), as terms for the claims in
 // cluster.stet.
 //
 // They compare the cluster before and after one event, and find a restart by which server went
 // down, and not by what the cluster answered.
 import ./cluster { Cluster, open_ticket_of }
+import ./coordinator { Coordinator }
 import ./event { Event }
 import ./roster { available_in, has_restart, size_of }
 
@@ -105,5 +106,16 @@ pub spec fn roll_restarts_safely(was: Cluster, now: Cluster) -> Bool {
             }
         }
     }
+  }
+}
+
+// While C is up, a roll that isn't paused is always waiting for some ticket, which a tick resends.
+pub spec fn roll_is_never_idle(coordinator: Coordinator) -> Bool {
+  if coordinator.is_up and coordinator.roll?.is_paused == false {
+    any name, member in coordinator.roster.members {
+      has_restart(member) or (member.ticket is not none and coordinator.stage_of(name) is not none)
+    }
+  } else {
+    true
   }
 }
