@@ -118,7 +118,13 @@ pub fn Roster.add_group(edit self, group: Str, servers: [Text]) -> Bool {
   if @tallies.has(group) or servers.any(server => @members.has(server)) { return false }
   if Set.of(servers).size < servers.size { return false }
 
-  for server in servers { @add_member(group, server) }
+  for at, server in servers {
+    // The proof is found without this, but takes much longer.
+    invariant gained_group(old @members, @members, group, servers[..at])
+
+    @add_member(group, server)
+  }
+
   true
 }
 
