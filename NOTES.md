@@ -2,11 +2,11 @@
 
 ## Open questions
 - **Should a roll stop when a server that it has restarted dies again?** The ticket wants a bad
-  release to stop at its first victim. It does if the victim never reports `done`, or if a group of
-  three or four has more servers waiting. But a victim that reports `done` and then dies is finished.
-  A larger group goes on while it has a quorum, and after a group's last restart the roll moves on,
-  or ends, without probing that server. R16 says so, and the program follows it. The alternative is
-  for a server to be finished only once it has answered a probe after its restart.
+  release to stop at its first victim. It does if the victim never reports `done`. But one that
+  reports `done` and then dies is finished, and only stops the roll by leaving its group short. A
+  group of five or more still has a quorum, and goes on. After a group's last restart, the roll
+  moves on, or ends, without probing that server. R15 and R16 say so, and the program follows them.
+  The alternative is for a server to be finished only once it has answered a probe after its restart.
 
 ## What must always hold
 1. A restart is never permitted unless a majority of the server's group is left, counting only

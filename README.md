@@ -19,6 +19,10 @@ That prints:
     send m2 a C done 1
     closed 1
 
+`roll` has the coordinator do this by itself, for every group or for those listed after it. It
+restarts one server at a time, and probes the group before each. `status` shows what a roll is
+waiting for, and `skip`, `pause`, `resume` and `halt` control it.
+
 It exits with 0 at the end of the input, and with 2 for a bad line or any argument.
 
 ## What's proved
@@ -42,11 +46,25 @@ Whatever is lost, delayed, repeated, cut or crashed:
 available until it's probed (R13), and a restart that's been granted goes ahead even if others fail
 afterwards. NOTES.md has the cases.
 
-Each event follows R1 to R13:
+For a roll, under the same faults:
+- It only restarts a server when no other restart is open, and more than half of the group are left
+  with no ticket. Each of those has really received a probe that was opened since the roll began and
+  since the last restart closed (P7). It may have crashed since it answered.
+- It only restarts a server that's waiting, and none goes back to waiting, so it restarts none twice.
+  It ends exactly when all are finished or skipped, with the right totals. A server is only finished
+  when a restart ticket from during the roll closes, and such a ticket only closes once its server
+  has gone down and come back (P8).
+- It opens no ticket while C is down, it's paused or a restart is open. Its tickets are only for its
+  own servers, and it closes none.
+- While C is up, a roll that isn't paused always has an open ticket to wait for. That it then
+  finishes (P9) is only tested.
+
+Each event follows R1 to R15, before the roll takes its steps:
 - It's refused exactly when the rules say so, for their first reason, and then changes nothing.
 - Otherwise its answer, the messages that it sends, and the new state of C, the servers and the
   network are those of the rules, and nothing else changes. For instance, a `group` adds just its
-  servers, in order, and a `tick` or C's boot resends exactly the open tickets, ascending.
+  servers, in order, and a `tick` or C's boot resends exactly the open tickets, ascending. Of a
+  roll, that covers which servers it has and how far each has got, but not their order.
 
 The permission, receipt and closing functions also meet P1, P2 and P3 for any input.
 
@@ -58,20 +76,31 @@ No lookup or index in this program's code can fail, including in the reading and
   to be read as the event that it spells. Random runs are compared with a separate model's text
   after every event, and as a whole through main (P6). That model also checks the proofs' reading of
   the rules.
+- The order in which a roll takes its groups and servers, exactly which it probes, what `status`
+  prints, and that main takes the roll's steps after each accepted event. Random runs with rolls are
+  compared with the model too.
+- That a roll finishes once the faults end (P9). This is tried after random runs, and after any two
+  faults or commands in a row at each point of a roll of three or of five servers, where the events
+  that name a server name one of two. These runs watch P7 and P8 too.
 - That all tickets close once the faults end. This is tried after random runs with every kind of
   fault, and from every state of three small worlds: one server with three tickets and three
   messages in flight, and two servers, of one group or of two, with two of each. The worlds have
   drops, copies, ticks, cuts, and crashes of the servers and C. These runs watch P4 and P5 too.
 - Size: the built program is run on over a million events, on 200,000 groups and on one group of
-  400,001 servers. Each run takes about a second.
+  400,001 servers. Each run takes about a second. A whole roll of 100,000 groups of three takes
+  about two. It's also run on 100,000 small rolls, and on a roll of one group of 200,000 in which
+  every server is probed and then skipped. A whole roll of such a group is out of reach, since R16
+  probes all of a group before each restart.
 
 Nothing is proved about time or memory.
 
 ## The code
-The core is src/roster.stet (P1, P3), src/server.stet (P2) and src/coordinator.stet. The simulation
-is src/cluster.stet and src/network.stet. Lines are read by src/event.stet and worded by
-src/output.stet, and only src/main.stet does input and output.
+The core is src/roster.stet (P1, P3), src/server.stet (P2) and src/coordinator.stet, which keeps a
+roll in src/roll.stet and src/lineup.stet. The simulation is src/cluster.stet and src/network.stet.
+Lines are read by src/event.stet and worded by src/output.stet, and only src/main.stet does input
+and output.
 
-The claims about the whole cluster are on `Cluster` and `Cluster.apply`. They're written in the
-terms of src/rules.stet (R1 to R13) and src/safety.stet (P4, P5), which are never built. If an edit
-to an event is wrong, its proof can search for minutes before it fails, so run `stet test` first.
+The claims about the whole cluster are on `Cluster`, `Cluster.apply` and `Cluster.advance_roll`.
+They're written in the terms of src/rules.stet and src/roll_rules.stet (R1 to R16) and
+src/safety.stet (P4, P5, P7 to P9), which are never built. If an edit to an event is wrong, its
+proof can search for minutes before it fails, so run `stet test` first.

@@ -1,5 +1,5 @@
-// SPEC.md's rules for one event, as terms for the claims on `Cluster.apply`. `was` and `now` are
-// the cluster before and after the event.
+// SPEC.md's rules for one event, as terms for the claims on `Cluster.apply` and
+// `Cluster.advance_roll`. `was` and `now` are the cluster before and after the call.
 import ./cluster { Answer, Cluster, Server, open_ticket_of }
 import ./coordinator { Coordinator, Totals, permission_for }
 import ./event { Event, MessageId }
