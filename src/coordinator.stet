@@ -338,6 +338,6 @@ fn Coordinator.restart_first(edit self, group: Span) -> (Text, Ticket)? {
 // Returns the open tickets that are restarts or belong to the current group, ascending (R17).
 pub fn Coordinator.tickets_in_the_way(self) -> List<(Text, Ticket)> {
   roll = @roll else return []
-  group = roll.lineup.current_group() else return @roster.tickets_of(@roster.restarting)
-  @roster.tickets_of(Set.of(roll.lineup.members_with(group, :pending)).union(@roster.restarting))
+  group = roll.lineup.current_group() else return @roster.restarts_and_probes(Set())
+  @roster.restarts_and_probes(Set.of(roll.lineup.members_with(group, :pending)))
 }

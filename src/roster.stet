@@ -15,7 +15,7 @@ pub type Roster {
   // By server name. Nothing is removed, so the order is that of the groups and of their lists.
   pub readonly members: Map<Text, Member> = Map(),
   tallies: Map<Text, Tally> = Map(),           // by group name
-  holders: Set<Text> = Set(),                  // the servers that have an open ticket
+  probed: Set<Text> = Set(),                   // the servers whose open ticket is a probe
   pub readonly restarting: Set<Text> = Set(),  // those whose ticket is a restart
 }
   claim every _, member in @members { @tallies.has(member.group) }
@@ -27,7 +27,7 @@ pub type Roster {
   claim every group, tally in @tallies { tally.restarting == restarting_in(@members, group) }
   claim @restarting.size == @members.values().count(member => has_restart(member))
   claim every server: Text {
-    @holders.has(server) == (ticket_in(@members, server) is not none)
+    @probed.has(server) == (ticket_in(@members, server)?.kind == :probe)
   }
 
   claim every server: Text {
@@ -253,9 +253,9 @@ pub fn Roster.open(edit self, server: Str, ticket: Ticket) {
   if ticket.kind == :restart {
     tally.restarting += 1
     @restarting.add(server)
+  } else {
+    @probed.add(server)
   }
-
-  @holders.add(server)
 }
 
 // The closing function of P3. Returns whether it closed the server's ticket.
@@ -279,9 +279,10 @@ pub fn Roster.close(edit self, server: Str, number: Int) -> Bool {
   if ticket.kind == :restart {
     tally.restarting -= 1
     @restarting.swap_remove(server)
+  } else {
+    @probed.swap_remove(server)
   }
 
-  _ = @holders.swap_remove(server)
   true
 }
 
@@ -299,25 +300,44 @@ pub fn Roster.open_tickets(self) -> List<(Text, Ticket)> {
   claim lists_open_tickets(result, @members)
   claim result.sorted((a, b) => a.1.number < b.1.number)
 
-  @tickets_of(@holders)
+  @restarts_and_probes(@probed)
 }
 
-// The same, for just these servers, which all have a ticket.
-pub fn Roster.tickets_of(self, servers: Set<Text>) -> List<(Text, Ticket)> {
+// The same, for every restart ticket, and the probes of just these servers.
+pub fn Roster.restarts_and_probes(self, servers: Set<Text>) -> List<(Text, Ticket)> {
   proved require every server in servers { ticket_in(@members, server) is not none }
   claim every (server, ticket) in result {
-    servers.has(server) and ticket_in(@members, server) == ticket
+    ticket_in(@members, server) == ticket and (ticket.kind == :restart or servers.has(server))
   }
 
-  claim every server in servers {
-    ticket_in(@members, server) is some(ticket) and result.has((server, ticket))
+  claim every server, member in @members {
+    if member.ticket is some(ticket) and (ticket.kind == :restart or servers.has(server)) {
+      result.has((server, ticket))
+    }
   }
 
   claim result.all_distinct(((server, _)) => server)
   claim result.sorted((a, b) => a.1.number < b.1.number)
 
   var open = List<(Text, Ticket)>()
-  for server in servers { open.push((server, @members[server].ticket else never)) }
+  for server in @restarting { open.push((server, @members[server].ticket else never)) }
+  for server in servers {
+    invariant open.all_distinct(((name, _)) => name)
+    invariant every (name, held) in open {
+      ticket_in(@members, name) == held
+        and (held.kind == :restart or (servers.has(name) and not _rest.has(name)))
+    }
+
+    invariant every name, member in @members {
+      if member.ticket is some(held)
+          and (held.kind == :restart or (servers.has(name) and not _rest.has(name))) {
+        open.has((name, held))
+      }
+    }
+
+    ticket = @members[server].ticket else never
+    if ticket.kind == :probe { open.push((server, ticket)) }
+  }
 
   open.sort_by_int(((_, ticket)) => ticket.number)
   open
