@@ -1,19 +1,22 @@
 # Notes
 
 ## Open questions
-- **Should a roll stop when a server that it has restarted dies again?** The ticket wants a bad
-  release to stop at its first victim. It does if the victim never reports `done`. But one that
-  reports `done` and then dies is finished, and only stops the roll by leaving its group short. A
-  group of five or more still has a quorum, and goes on. After a group's last restart, the roll
-  moves on, or ends, without probing that server. R15 and R16 say so, and the program follows them.
-  The alternative is for a server to be finished only once it has answered a probe after its restart.
+- **What is a replaced server's last?** The ticket has it start "as a new server does", and doesn't
+  mention last, which is 0 for a new server. But the old machine's messages may still be in flight.
+  At 0, a late `restart` would take the new machine down with no ticket open, perhaps for the second
+  time, while a fellow or another group restarts. That breaks rules 3, 4 and 6 below. So the server
+  keeps its last, which rises to the number of any restart ticket that the replacement closes (R18).
+  This shows in `show`, in the `done` that it sends at a later boot, and in its answer to a late
+  `restart`, which is `repeated` or `ignored`. A real blank machine has to be given that number
+  before it takes any message. The alternative is to start at 0 and discard the server's messages,
+  which a real network can't promise.
 
 ## What must always hold
 1. A restart is never permitted unless a majority of the server's group is left, counting only
    servers with no open ticket. A restart that R4 allows is never refused. (P1)
 2. Two groups are never restarted at the same time. (P4)
-3. A server that's down for a restart never counts as available. Only its own `done`, with that
-   ticket's number, frees it. (P3, P4)
+3. A server that's down for a restart never counts as available. A ticket only closes by its
+   server's own `done`, with that ticket's number, or by that server's replacement. (P3, P4)
 4. One permission takes a server down at most once, however often or late it arrives, and a probe
    never takes it down. (P2, P5)
 5. A refused event changes nothing.
@@ -26,14 +29,20 @@
 9. A roll restarts no server twice, and says `rolled` only when each server that wasn't skipped has
    really gone down and come back since it began. (P8)
 10. Once faults end, a roll that isn't paused or halted finishes. (P9)
+11. Once a server is replaced, the ticket that it held holds up nothing. (P10)
+12. A replacement changes no other server, and closes no other server's ticket. (P11)
+13. A roll never relies on a probe that was opened before a replacement. (P12)
 
 ## Other rules
-- A granted restart is never withdrawn, since a copy may be in flight. It's still resent and obeyed
-  if a probe then leaves its group short, so the majority is promised at the moment of the grant.
+- A server is finished when its `done` closes its restart ticket, since no probe can show that it
+  will stay up. If it then dies, it only stops the roll by leaving its group short of a quorum.
+- A granted restart is only withdrawn by replacing its server, since a copy may be in flight. It's
+  still resent and obeyed if a probe leaves its group short, so the majority is promised at the
+  moment of the grant.
 - A probe that's refused as `pending` isn't remembered. Whoever suspects the server has to probe it
   again once its ticket closes.
-- There's no way to give up on a restart ticket. Until its server is back, every other group is
-  refused `busy`, and a roll waits.
+- Until a restart ticket's server is back or replaced, every other group is refused `busy`, and a
+  roll waits. A server that's up but cut can't be replaced, so it has to be healed or to crash.
 - A file on standard input is read up to the size that it had at the start, even if that's in the
   middle of a line. Lines added later are ignored, and a file that shrinks stops the run with exit
   code 1. Use a pipe for events that are still being written.

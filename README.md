@@ -21,7 +21,8 @@ That prints:
 
 `roll` has the coordinator do this by itself, for every group or for those listed after it. It
 restarts one server at a time, and probes the group before each. `status` shows what a roll is
-waiting for, and `skip`, `pause`, `resume` and `halt` control it.
+waiting for, and `skip`, `pause`, `resume` and `halt` control it. A server is finished once its
+`done` closes its restart ticket, so a roll may go on past a server that dies after reporting `done`.
 
 It exits with 0 at the end of the input, and with 2 for a bad line or any argument.
 
