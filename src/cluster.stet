@@ -133,6 +133,7 @@ pub fn Cluster.apply(edit self, event: Event) -> Reply {
       Reply { answer: :ok }
     }
     :status => Reply { answer: :status }
+    :replace(name) => @replace_server(name)
   }
 }
 
@@ -259,5 +260,18 @@ fn Cluster.heal(edit self, name: Str) -> Reply {
   edit target = @servers.get(name) else fail Refusal.unknown
   if not target.is_cut { fail Refusal.whole }
   target.is_cut = false
+  Reply { answer: :ok }
+}
+
+fn Cluster.replace_server(edit self, name: Str) -> Reply {
+  if not @coordinator.is_up { fail Refusal.down }
+  edit target = @servers.get(name) else fail Refusal.unknown
+  if target.is_up { fail Refusal.up }
+
+  // Any restart that was sent to the old machine may still arrive, even one that it never got. The
+  // new one's last covers them all, or it would go down with no ticket open (P4, P5).
+  held = @coordinator.replace_server(name)
+  last = if held is some(Ticket { kind: :restart, number }) { number } else { target.last }
+  target = Server { last }
   Reply { answer: :ok }
 }

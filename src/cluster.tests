@@ -43,3 +43,38 @@ test "a server can't crash, boot, be cut or heal twice" {
   expect cluster.answer_to("heal b") fails :whole
   expect cluster.answer_to("{each("crash", "boot", "cut", "heal")} g") fails :unknown
 }
+
+test "a restart that the dead machine never got doesn't take its replacement down" {
+  var cluster = after(["group g a b c", "restart a", "crash a", "replace a", "restart b"])
+  expect cluster.answer_to("deliver m1") == :received(:repeated, 1)
+  expect cluster.servers["a"] == Server { last: 1 }
+  expect cluster.answer_to("deliver m3") == :stale_done
+}
+
+test "nor does a copy of one that it obeyed, whether or not that ticket had closed" {
+  var cluster = after(["group g a b c", "restart a", "copy m1", "deliver m1"])
+  if each(false, true) {
+    for line in ["boot a", "deliver m3", "crash a"] { _ = cluster.answer_to(line) }
+  }
+
+  expect cluster.answer_to("replace a") == :ok
+  expect cluster.answer_to("deliver m2") == :received(:repeated, 1)
+  expect cluster.servers["a"] == Server { last: 1 }
+}
+
+test "the dead machine's done doesn't close its replacement's ticket" {
+  var cluster = after(["group g a b c", "probe a", "deliver m1", "crash a", "replace a", "probe a"])
+  expect cluster.answer_to("deliver m2") == :stale_done
+  expect cluster.answer_to("restart a") fails :pending
+}
+
+test "a replacement is linked, and a probe that never arrived leaves its last at 0" {
+  var cluster = after(["group g a b c", "cut a", "crash a", "probe a", "replace a"])
+  expect cluster.servers["a"] == Server { is_up: true, is_cut: false, last: 0 }
+
+  // The late probe is answered, and the next restart still takes the server down.
+  expect cluster.answer_to("restart a") == :opened(Ticket { kind: :restart, number: 2 })
+  expect cluster.answer_to("deliver m1") == :received(:alive, 1)
+  expect cluster.answer_to("deliver m3") == :stale_done
+  expect cluster.answer_to("deliver m2") == :received(:restarting, 2)
+}

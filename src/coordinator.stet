@@ -143,6 +143,14 @@ pub fn Coordinator.receive_done(edit self, server: Str, number: Number) -> Bool 
   true
 }
 
+// Closes any ticket that a replaced server held, and returns it (R18, R19).
+pub fn Coordinator.replace_server(edit self, server: Str) -> Ticket? {
+  held = @roster.members.get(server)?.ticket
+  if held is some(ticket) { _ = @roster.close(server, ticket.number) }
+  if edit @roll is some(roll) { roll.note_replaced(server, @next) }
+  held
+}
+
 // Returns the tickets that a tick or a boot sends again, in order (R6).
 pub fn Coordinator.tickets_to_resend(self) -> List<(Text, Ticket)> {
   claim if @is_up { succeeds } else { fails Refusal.down }

@@ -24,6 +24,7 @@ pub type Event =
   | roll(groups: List<Text>)
   | control(Control)
   | status
+  | replace(Text)
 
 // A case's name is the word that's reported.
 pub type BadLine = missing | malformed
@@ -55,6 +56,7 @@ pub fn parse(line: [u8]) -> Event {
     "resume" if operands.is_empty() => :control(:resume)
     "halt" if operands.is_empty() => :control(:halt)
     "status" if operands.is_empty() => :status
+    "replace" => :replace(parse_name(only(operands)))
     else => fail BadLine.malformed
   }
 }

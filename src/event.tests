@@ -18,6 +18,7 @@ test "each event is read" {
   expect parse("resume") == :control(:resume)
   expect parse("halt") == :control(:halt)
   expect parse("status") == :status
+  expect parse("replace a") == :replace("a")
 }
 
 test "bad spacing and an unknown event come before too few fields" {
@@ -58,7 +59,7 @@ test "a message id is a positive decimal of any size" {
 
 const forms =
   "group G S,restart S,probe S,tick,deliver M,copy M,drop M,crash X,boot X,cut S,heal S,show"
-    + ",roll,skip S,pause,resume,halt,status"
+    + ",roll,skip S,pause,resume,halt,status,replace S"
 
 // SPEC.md's checks on a line, in their order. It shares no code with the parser.
 fn problem_with(line: Str) -> BadLine? {
@@ -110,6 +111,7 @@ fn spell(event: Event) -> Text {
     :control(:resume) => "resume"
     :control(:halt) => "halt"
     :status => "status"
+    :replace(name) => "replace {name}"
   }
 }
 
@@ -132,7 +134,7 @@ fn compare_lines_from(line: Str, fields: [Text], more: Int) {
 test "every short line of good and bad fields is judged as the spec says" {
   fields: List<Text> = ["", "a", "C", "m1", "m0", "m", "a_", "z".repeat(32), "z".repeat(33)]
   verbs = "group restart probe tick deliver copy drop crash boot cut heal show Show a"
-    + " roll skip pause resume halt status"
+    + " roll skip pause resume halt status replace"
   for verb in verbs.words() { compare_lines_from(verb, fields, 4) }
 }
 
@@ -141,7 +143,7 @@ test "a name of any length is read whole, wherever it stands" {
     for byte in name_bytes.bytes {
       name = "{Char(byte)}".repeat(size)
       compare_lines_from("group {name} {name} a {name}", [], 0)
-      for verb in "restart probe crash boot cut heal roll skip".words() {
+      for verb in "restart probe crash boot cut heal roll skip replace".words() {
         compare_lines_from(verb, [name], 1)
       }
     }

@@ -175,6 +175,13 @@ pub fn Roll.note_closed(edit self, server: Str, ticket: Ticket, next: Number) {
   if @lineup.stage_of(server) == :restarting { @lineup.set_stage(server, :finished) }
 }
 
+// The server, which needn't be in the roll, now has no ticket (R19).
+pub fn Roll.note_replaced(edit self, server: Str, next: Number) {
+  @forget_checks(next)
+  @lineup.set_contact(server, :unchecked)
+  if @lineup.stage_of(server) == :restarting { @lineup.set_stage(server, :skipped) }
+}
+
 pub spec fn after_opening(entry: Entry, ticket: Ticket) -> Entry {
   begins = ticket.kind == :restart and entry.stage == :waiting
   Entry { ..entry, stage: if begins { :restarting } else { entry.stage }, contact: :pending }
