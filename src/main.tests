@@ -1186,8 +1186,14 @@ test "an answer is printed before the next line arrives" with scenarios {
 }
 
 // Checks each answer and the state after it, and returns the answers without their numbers.
-fn compare_with_model(seed: u32, events: Int, has_rolls: Bool = false) -> Set<Text> {
-  var real = Cluster(), model = Model(), workload = Workload(seed, has_rolls), answers = Set<Text>()
+fn compare_with_model(
+  seed: u32,
+  events: Int,
+  has_rolls: Bool = false,
+  has_replacements: Bool = false,
+) -> Set<Text> {
+  var real = Cluster(), model = Model(), answers = Set<Text>()
+  var workload = Workload(seed, has_rolls, has_replacements)
   for _ in 0..events {
     line = workload.next_line(real)
     answer = respond(edit real, event.parse(line))
@@ -1225,6 +1231,10 @@ test "the runs with rolls reach every answer about a roll" {
 
   expected = "rolling,idle,paused,refused rolling,refused idle,refused paused"
   for answer in expected.split(',') { expect answers.has(answer) }
+}
+
+test "any run with replacements agrees with the model" (seed: u32) {
+  _ = compare_with_model(seed, 600, has_rolls: each(false, true), has_replacements: true)
 }
 
 test "a long run through main prints the model's answers, up to its first bad line" (seed: u32)

@@ -31,6 +31,7 @@ pub fn Model.respond(edit self, line: Str) -> Text {
     ["tick"] => @tick()
     ["show"] => @show()
     ["status"] => @status()
+    ["replace", server] => @replace_server(server)
     ["roll" | "skip" | "pause" | "resume" | "halt", ..] if not @is_up => "refused down"
     ["roll", ..] => @start_roll(line.words().list()[1..])
     ["skip" | "pause" | "resume" | "halt", ..] if @roll == "idle" => "refused idle"
@@ -171,6 +172,22 @@ fn Model.switch_server(edit self, verb: Str, server: Str) -> Text {
       "ok"
     }
   }
+}
+
+fn Model.replace_server(edit self, server: Str) -> Text {
+  if not @is_up { return "refused down" }
+  at = @nodes.find_where(node => node.name == server) else return "refused unknown"
+  if @nodes[at].is_up { return "refused up" }
+  @nodes[at].is_up = true
+  @nodes[at].is_cut = false
+  for open in @tickets {
+    if open.server == server and open.kind == "restart" { @nodes[at].last = open.number }
+  }
+
+  @tickets.retain(open => open.server != server)
+  _ = @move(server, "restarting", "skipped")
+  @checked = []
+  "ok"
 }
 
 fn Model.show(self) -> Text {

@@ -6,14 +6,29 @@ import ./cluster { Cluster }
 const names: List<Text> = ["a", "b", "c", "d", "-", "0", "00", "m1", "none", "tick"]
   + ["z".repeat(31) + "1", "z".repeat(31) + "2"]
 
-pub type Workload { rng: random.Rng, has_rolls: Bool }
+pub type Workload { rng: random.Rng, has_rolls: Bool, has_replacements: Bool }
 
-pub fn Workload.new(seed: u32, has_rolls: Bool = false) -> Workload {
-  Workload { rng: random.new(seed), has_rolls }
+pub fn Workload.new(
+  seed: u32,
+  has_rolls: Bool = false,
+  has_replacements: Bool = false,
+) -> Workload {
+  Workload { rng: random.new(seed), has_rolls, has_replacements }
 }
 
 pub fn Workload.next_line(edit self, cluster: Cluster) -> Text {
+  if @has_replacements and @rng.below(10) == 0 { return @replacement_line(cluster) }
   if @has_rolls { @roll_line(cluster) } else { @plain_line(cluster) }
+}
+
+// Usually replaces a server that's down, if there is one, and sometimes kills another.
+fn Workload.replacement_line(edit self, cluster: Cluster) -> Text {
+  down = cluster.servers.filter((_, server) => not server.is_up).keys()
+  match @rng.below(4) {
+    0 => "crash {@name()}"
+    1..=2 if not down.is_empty() => "replace {down[@rng.below(down.size)]}"
+    else => "replace {@name()}"
+  }
 }
 
 // Most lines deliver a message or boot a server, since a roll needs many of those to get anywhere.
