@@ -1,6 +1,6 @@
 // Watches the cluster for the harm that must never happen, without using the model (P4, P5, and
-// P7 to P9).
-import ./cluster { Answer, Progress }
+// P7 to P12).
+import ./cluster { Answer, Progress, Server }
 import ./ticket { Ticket }
 import ./workload { Workload }
 
@@ -10,17 +10,20 @@ type Watched {
   used: Set<Int> = Set(),            // the tickets that have taken a server down
   roll: WatchedRoll? = none,
   rolls_ended: Int = 0,
+  replaced_mid_restart: Int = 0,  // how many servers a roll skipped for that
 }
 
 // What has really happened since a roll began. It never looks at the roll's own records.
 type WatchedRoll {
   servers: Set<Text>,  // those that weren't skipped
   is_paused: Bool = false,
-  fresh_from: Int,               // the first ticket since the start or a restart's close
+  first_ticket: Int,
+  fresh_from: Int,               // the first since the start, a restart's close or a replacement
   answered: Set<Text> = Set(),   // those whose answer to a fresh probe has reached C
   asked: Set<Text> = Set(),      // those that the roll has restarted
   went_down: Set<Text> = Set(),  // for a restart
   came_back: Set<Text> = Set(),
+  reported: Set<Text> = Set(),  // those whose `done` closed a restart that opened during the roll
 }
 
 // Finds restarts by which servers went down, and not by what the cluster answered.
@@ -28,6 +31,7 @@ fn Watched.step(edit self, next: Event) {
   before = copy @cluster.servers
   tickets = @cluster.coordinator.roster.open_tickets()
   reply = @cluster.apply(next) catch _ { return }
+  if next is :replace(name) { @check_replacement(name, before, tickets) }
   @follow_roll(next, reply.answer, tickets)
   progress = @cluster.advance_roll()
   for name, was in before {
@@ -49,13 +53,29 @@ fn Watched.step(edit self, next: Event) {
   @check_progress(progress)
 }
 
+// `servers` and `tickets` are as they were before the replacement (P10, P11).
+fn Watched.check_replacement(
+  self,
+  name: Str,
+  servers: Map<Text, Server>,
+  tickets: [(Text, Ticket)],
+) {
+  expect @cluster.coordinator.roster.open_tickets()
+    == tickets.filter(((holder, _)) => holder != name)
+  expect servers.all((other, was) => other == name or @cluster.servers[other] == was)
+}
+
 // `tickets` are those that were open before the event.
 fn Watched.follow_roll(edit self, next: Event, answer: Answer, tickets: [(Text, Ticket)]) {
   next_ticket = @cluster.coordinator.next
   if next is :roll(groups) {
     members = @cluster.coordinator.roster.members
     listed = members.filter((_, member) => groups.is_empty() or groups.has(member.group))
-    @roll = WatchedRoll { servers: Set.of(listed.keys()), fresh_from: next_ticket }
+    @roll = WatchedRoll {
+      servers: Set.of(listed.keys()),
+      first_ticket: next_ticket,
+      fresh_from: next_ticket,
+    }
   }
 
   edit roll = @roll else return
@@ -65,6 +85,7 @@ fn Watched.follow_roll(edit self, next: Event, answer: Answer, tickets: [(Text, 
     if closed.kind == :restart {
       roll.fresh_from = next_ticket
       roll.answered.clear()
+      if number >= roll.first_ticket { roll.reported.add(name) }
     } else if number >= roll.fresh_from and @cluster.servers[name].last == number {
       roll.answered.add(name)
     }
@@ -75,6 +96,18 @@ fn Watched.follow_roll(edit self, next: Event, answer: Answer, tickets: [(Text, 
     :control(:pause) => roll.is_paused = true
     :control(:resume) => roll.is_paused = false
     :control(:halt) => @roll = none
+    :replace(name) => {
+      roll.fresh_from = next_ticket
+      roll.answered.clear()
+      _ = roll.went_down.swap_remove(name)  // The machine that went down never comes back.
+      was_restarting = tickets.any(((holder, open)) => {
+        holder == name and open.kind == :restart and open.number >= roll.first_ticket
+      })
+
+      if was_restarting and not roll.reported.has(name) and roll.servers.swap_remove(name) {
+        @replaced_mid_restart += 1
+      }
+    }
     else => {}
   }
 }
@@ -151,8 +184,8 @@ fn Watched.finish_roll(edit self) {
   expect @roll is none and @cluster.coordinator.roll is none
 }
 
-fn watch_rolls(seed: u32) -> Watched {
-  var watched = Watched {}, workload = Workload(seed, has_rolls: true)
+fn watch_rolls(seed: u32, has_replacements: Bool = false) -> Watched {
+  var watched = Watched {}, workload = Workload(seed, true, has_replacements)
   for _ in 0..600 {
     watched.step(event.parse(workload.next_line(watched.cluster)))
   }
@@ -167,6 +200,35 @@ test "random faults never break a roll's promises, and it finishes once they end
 
 test "the random runs get through whole rolls" {
   expect List.filled_by(20, seed => watch_rolls(u32(seed)).rolls_ended).sum() >= 20
+}
+
+test "replacements among the faults break no promise, and the roll still finishes" (seed: u32) {
+  var watched = watch_rolls(seed, has_replacements: true)
+  watched.finish_roll()
+}
+
+test "the random runs replace servers as a roll restarts them, and get through whole rolls" {
+  runs = List.filled_by(20, seed => watch_rolls(u32(seed), has_replacements: true))
+  expect runs.sum(run => run.replaced_mid_restart) >= 20 and runs.sum(run => run.rolls_ended) >= 20
+}
+
+test "a roll finishes if no server ever boots, and each that's down is replaced" (seed: u32) {
+  var watched = watch_rolls(seed, has_replacements: true)
+  watched.step(:boot(:coordinator))
+  watched.step(:control(:resume))
+  watched.step(:tick)
+  for name in watched.cluster.servers.keys() {
+    watched.step(:replace(name))
+    watched.step(:heal(name))
+  }
+
+  while watched.cluster.network.messages().first() is some(message) {
+    watched.step(:deliver(message.id))
+    watched.step(:replace(message.server))
+  }
+
+  expect watched.cluster.coordinator.roll is none
+  expect watched.cluster.coordinator.roster.open_tickets().is_empty()
 }
 
 // Tries every row of up to `length` faults or commands, and then lets the roll finish.
@@ -230,7 +292,7 @@ fn events_about(servers: [Text], cluster: Cluster) -> List<Event> {
   var events: List<Event> = [:tick, :crash(:coordinator), :boot(:coordinator)]
   for name in servers {
     events.extend([:restart(name), :probe(name), :cut(name), :heal(name)])
-    events.extend([:crash(:server(name)), :boot(:server(name))])
+    events.extend([:crash(:server(name)), :boot(:server(name)), :replace(name)])
   }
 
   for message in cluster.network.messages() {
