@@ -139,8 +139,41 @@ def many_small_rolls():
         yield "halt", "ok"
 
 
+def roll_of_replacements():
+    """Every server dies in its restart."""
+    groups = [[f"a{n}", f"b{n}", f"c{n}"] for n in range(100_000)]
+    tickets = Tickets()
+    for n, group in enumerate(groups):
+        yield f"group g{n} " + " ".join(group), "ok"
+    yield "roll", "rolling 300000", *tickets.send("probe", groups[0])
+    for at in range(300_000):
+        a, b, c = group = groups[at // 3]
+        server = group[at % 3]
+        yield from tickets.answer(a)
+        yield from tickets.answer(b)
+        yield from tickets.answer(c, tickets.send("restart", [server]))
+        yield f"crash {server}", "down"  # Its restart stays in flight.
+        if at == 299_999:
+            yield f"replace {server}", "ok", "rolled 0 300000"
+        else:
+            yield f"replace {server}", "ok", *tickets.send("probe", groups[(at + 1) // 3])
+
+
+def replacements_in_one_large_group():
+    """Each closes one of the roll's probes, and the roll opens another."""
+    servers = [f"s{n}" for n in range(COUNT)]
+    tickets = Tickets()
+    yield "group g " + " ".join(servers), "ok"
+    yield "roll", f"rolling {COUNT}", *tickets.send("probe", servers)
+    for server in servers:
+        yield f"crash {server}", "down"
+        yield f"replace {server}", "ok", *tickets.send("probe", [server])
+
+
 check("one large group", one_large_group())
 check("many groups", many_groups())
 check("a whole roll", whole_roll())
 check("a roll of one large group", roll_of_one_large_group())
 check("many small rolls", many_small_rolls())
+check("a roll of replacements", roll_of_replacements())
+check("replacements in one large group", replacements_in_one_large_group())
