@@ -49,7 +49,8 @@ pub spec fn open_ticket_of(coordinator: Coordinator, name: Str) -> Ticket? {
 }
 
 // What's true of every message in flight, however late or often it's delivered. A request is the
-// server's open ticket, or else is no news to it. A `done` is never ahead of its sender's last.
+// server's open ticket, or is no news to it, or is a probe from before its replacement. A `done` is
+// never ahead of its sender's last.
 spec fn is_genuine(
   coordinator: Coordinator,
   servers: Map<Text, Server>,
@@ -58,8 +59,12 @@ spec fn is_genuine(
 ) -> Bool {
   state = servers.get(name) else return false
   match body {
-    :request(request) =>
-      request.number <= state.last or open_ticket_of(coordinator, name) == request
+    :request(request) => {
+      open = open_ticket_of(coordinator, name)
+      request.number <= state.last
+        or open == request
+        or (request.kind == :probe and request.number < (open?.number else coordinator.next))
+    }
     :done(number) => number <= state.last
   }
 }
@@ -112,7 +117,12 @@ pub fn Cluster.apply(edit self, event: Event) -> Reply {
   }
 
   claim safety.only_new_restarts_take_down(old self, event, self)
-  claim safety.only_done_closes(old self, event, self)
+  claim safety.only_done_or_replace_closes(old self, event, self)
+  claim if succeeds and event is :replace(name) {
+    safety.holds_up_nothing(self, name)
+      and safety.others_are_untouched(old self, name, self)
+      and safety.earlier_probes_are_void(self)
+  }
 
   match event {
     :group(name, servers) => @add_group(name, servers)
@@ -151,6 +161,14 @@ pub fn Cluster.advance_roll(edit self) -> Progress {
 
   if @coordinator.end_roll() is some(totals) { return :rolled(totals) }
   opened = @coordinator.open_roll_tickets()
+
+  // The proof is found without this, but takes much longer.
+  prove every id: Int {
+    if @network.message(id) is some(message) {
+      is_genuine(@coordinator, @servers, message.server, message.body)
+    }
+  }
+
   sent = opened.map(((name, open)) => @network.send(name, :request(open)))
   prove sent.size == opened.size and rules.carries(old @network, none, sent, @network)
   prove every i, (name, open) in opened {

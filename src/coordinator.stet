@@ -145,9 +145,24 @@ pub fn Coordinator.receive_done(edit self, server: Str, number: Number) -> Bool 
 
 // Closes any ticket that a replaced server held, and returns it (R18, R19).
 pub fn Coordinator.replace_server(edit self, server: Str) -> Ticket? {
+  claim result == roster.ticket_in(old @roster.members, server)
+  claim if result is none {
+    identical(@roster, old @roster)
+  } else {
+    roster.changed_ticket(old @roster.members, @roster.members, server, none)
+  }
+
+  claim roll_rules.roll_saw_replacement(old self, self, server)
+  claim @is_up == old @is_up and @next == old @next
+
   held = @roster.members.get(server)?.ticket
   if held is some(ticket) { _ = @roster.close(server, ticket.number) }
-  if edit @roll is some(roll) { roll.note_replaced(server, @next) }
+  if edit @roll is some(roll) {
+    spec was = roll.lineup.entries
+    roll.note_replaced(server, @next)
+    proof groups_stay_whole(was, roll.lineup.entries, old @roster.members, @roster.members)
+  }
+
   held
 }
 

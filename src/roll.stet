@@ -177,6 +177,13 @@ pub fn Roll.note_closed(edit self, server: Str, ticket: Ticket, next: Number) {
 
 // The server, which needn't be in the roll, now has no ticket (R19).
 pub fn Roll.note_replaced(edit self, server: Str, next: Number) {
+  claim @is_paused == old @is_paused and @checks_from == next
+  claim every name: Text {
+    was = (old @lineup.entries).get(name)
+    @lineup.entries.get(name)
+      == if name == server { was.map(entry => after_replacing(entry)) } else { forgotten(was) }
+  }
+
   @forget_checks(next)
   @lineup.set_contact(server, :unchecked)
   if @lineup.stage_of(server) == :restarting { @lineup.set_stage(server, :skipped) }
@@ -191,4 +198,9 @@ pub spec fn after_closing(entry: Entry, is_check: Bool) -> Entry {
   stage: Stage = if entry.stage == :restarting { :finished } else { entry.stage }
   contact: Contact = if is_check { :answered } else { :unchecked }
   Entry { ..entry, stage, contact }
+}
+
+pub spec fn after_replacing(entry: Entry) -> Entry {
+  stage: Stage = if entry.stage == :restarting { :skipped } else { entry.stage }
+  Entry { ..entry, stage, contact: :unchecked }
 }

@@ -1,5 +1,5 @@
-// SPEC.md's rules for a roll (R14 to R16), as terms for the claims on the coordinator and the
-// cluster. `was` and `now` are the coordinator before and after a change.
+// SPEC.md's rules for a roll (R14 to R16, R19), as terms for the claims on the coordinator and
+// the cluster. `was` and `now` are the coordinator before and after a change.
 import ./coordinator { Coordinator }
 import ./event { Control }
 import ./lineup { Span }
@@ -36,6 +36,18 @@ pub spec fn roll_saw_close(was: Coordinator, now: Coordinator, server: Str) -> B
         name == server and was.stage_of(name) is not none and closed.number >= before.checks_from
       now.stage_of(name) == (if ends { :finished } else { was.stage_of(name) })
         and now.has_answered(name) == (is_probe and (answers or was.has_answered(name)))
+    }
+}
+
+// The server is skipped if it was restarting, and no server is checked any more (R19).
+pub spec fn roll_saw_replacement(was: Coordinator, now: Coordinator, server: Str) -> Bool {
+  before = was.roll else return now.roll is none
+  now.roll?.is_paused == before.is_paused
+    and now.roll?.checks_from == was.next
+    and every name: Text {
+      is_skipped = name == server and was.stage_of(name) == :restarting
+      now.stage_of(name) == (if is_skipped { :skipped } else { was.stage_of(name) })
+        and not now.has_answered(name)
     }
 }
 

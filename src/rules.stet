@@ -15,17 +15,17 @@ import ./ticket { Kind, Number, Ticket }
 pub spec fn refusal_of(was: Cluster, next: Event) -> Refusal? {
   is_up = was.coordinator.is_up
   match next {
-    :group(_, _) | :tick | :crash(:coordinator) if not is_up => :down
+    :group(_, _) | :tick | :crash(:coordinator) | :replace(_) if not is_up => :down
     :group(group, names) if not is_new_group(was.coordinator.roster.members, group, names) =>
       :exists
     :restart(name) => ticket_refusal(was, name, :restart)
     :probe(name) => ticket_refusal(was, name, :probe)
     :deliver(id) | :duplicate(id) | :drop(id) if in_flight(was, id) is none => :unknown
     :boot(:coordinator) if is_up => :up
-    :crash(:server(name)) | :boot(:server(name)) | :cut(name) | :heal(name)
+    :crash(:server(name)) | :boot(:server(name)) | :cut(name) | :heal(name) | :replace(name)
       if not was.servers.has(name) => :unknown
     :crash(:server(name)) if not was.servers[name].is_up => :down
-    :boot(:server(name)) if was.servers[name].is_up => :up
+    :boot(:server(name)) | :replace(name) if was.servers[name].is_up => :up
     :cut(name) if was.servers[name].is_cut => :cut
     :heal(name) if not was.servers[name].is_cut => :whole
     :roll(groups) => roll_rules.roll_refusal(was.coordinator, groups)
@@ -118,10 +118,14 @@ pub spec fn coordinator_follows(was: Cluster, happened: Event, now: Coordinator)
     return changed_ticket(members, now.roster.members, name, none)
   }
 
+  if happened is :replace(name) and open_ticket_of(before, name) is not none {
+    return changed_ticket(members, now.roster.members, name, none)
+  }
+
   identical(now.roster, before.roster)
 }
 
-// What the event itself does to the roll, before the roll takes its steps (R14, R15).
+// What the event itself does to the roll, before the roll takes its steps (R14, R15, R19).
 pub spec fn roll_follows(was: Cluster, happened: Event, now: Coordinator) -> Bool {
   before = was.coordinator
   if opened(was, happened) is some((name, open)) {
@@ -137,6 +141,7 @@ pub spec fn roll_follows(was: Cluster, happened: Event, now: Coordinator) -> Boo
     :control(control) => roll_rules.obeyed(before, control, now)
     :boot(:coordinator) =>
       now.roll?.is_paused == before.roll?.is_paused and roll_rules.checks_began_again(before, now)
+    :replace(name) => roll_rules.roll_saw_replacement(before, now, name)
     else => identical(now.roll, before.roll)
   }
 }
@@ -157,6 +162,11 @@ pub spec fn server_after(was: Cluster, happened: Event, name: Text) -> Server? {
     :boot(:server(target)) if target == name => Server { ..before, is_up: true }
     :cut(target) if target == name => Server { ..before, is_cut: true }
     :heal(target) if target == name => Server { ..before, is_cut: false }
+    :replace(target) if target == name => {
+      held = open_ticket_of(was.coordinator, name)
+      last = if held is some(open) and open.kind == :restart { open.number } else { before.last }
+      Server { is_up: true, is_cut: false, last }
+    }
     else => before
   }
 }

@@ -1,4 +1,4 @@
-// The harm that must never happen to a server (P4, P5, P7 to P9), as terms for the claims in
+// The harm that must never happen to a server (P4, P5, P7 to P12), as terms for the claims in
 // cluster.stet.
 //
 // They compare the cluster before and after one event, and find a restart by which server went
@@ -50,11 +50,13 @@ pub spec fn lasts_never_fall(was: Cluster, now: Cluster) -> Bool {
   }
 }
 
-// A ticket stays open until an event delivers its own server's `done`, with its own number.
-pub spec fn only_done_closes(was: Cluster, happened: Event, now: Cluster) -> Bool {
+// A ticket stays open until an event delivers its own server's `done`, with its own number, or
+// replaces that server.
+pub spec fn only_done_or_replace_closes(was: Cluster, happened: Event, now: Cluster) -> Bool {
   every name: Text {
     if open_ticket_of(was.coordinator, name) is some(open)
-        and open_ticket_of(now.coordinator, name) != open {
+        and open_ticket_of(now.coordinator, name) != open
+        and happened != :replace(name) {
       happened is :deliver(some(id))
         and was.network.message(id) is some(message)
         and message.server == name
@@ -73,11 +75,22 @@ pub spec fn numbers_are_never_reused(was: Cluster, now: Cluster) -> Bool {
   }
 }
 
-// A restart ticket only closes once its server has gone down for it and come back. The server's
-// last starts below the ticket's number, and only reaches it as the server goes down.
+// The server was down and is now up with no ticket, and no roll has counted that as finishing it.
+spec fn was_written_off(was: Cluster, now: Cluster, name: Str) -> Bool {
+  was.servers.get(name)?.is_up == false
+    and now.servers.get(name)?.is_up == true
+    and open_ticket_of(now.coordinator, name) is none
+    and (now.coordinator.stage_of(name) != :finished or was.coordinator.stage_of(name) == :finished)
+}
+
+// Unless its server is written off, a restart ticket only closes once that has gone down for it and
+// come back. The server's last starts below the ticket's number, and only reaches it as the server
+// goes down.
 pub spec fn restarts_really_happen(was: Cluster, now: Cluster) -> Bool {
   every name, before in was.servers {
-    if open_ticket_of(was.coordinator, name) is some(open) and open.kind == :restart {
+    if open_ticket_of(was.coordinator, name) is some(open)
+        and open.kind == :restart
+        and not was_written_off(was, now, name) {
       if before.last < open.number and now.servers.get(name)?.last != before.last {
         now.servers.get(name) is some(after)
           and (after.last < open.number or (before.is_up and is_down_for_restart(now, name)))
@@ -118,4 +131,40 @@ pub spec fn roll_is_never_idle(coordinator: Coordinator) -> Bool {
   } else {
     true
   }
+}
+
+// The server is up with no ticket, no roll waits for its restart to end, and no restart that's in
+// flight can take it down (P10).
+pub spec fn holds_up_nothing(cluster: Cluster, name: Str) -> Bool {
+  state = cluster.servers.get(name) else return false
+  state.is_up
+    and open_ticket_of(cluster.coordinator, name) is none
+    and cluster.coordinator.stage_of(name) != :restarting
+    and every id: Int {
+      if cluster.network.message(id) is some(message)
+          and message.server == name
+          and message.body is :request(request) {
+        request.kind == :probe or request.number <= state.last
+      }
+    }
+}
+
+// Every other server has the state, the group, the ticket and the stage in a roll that it had
+// (P11).
+pub spec fn others_are_untouched(was: Cluster, replaced: Str, now: Cluster) -> Bool {
+  every name: Text {
+    if name != replaced {
+      now.servers.get(name) == was.servers.get(name)
+        and now.coordinator.roster.members.get(name) == was.coordinator.roster.members.get(name)
+        and now.coordinator.stage_of(name) == was.coordinator.stage_of(name)
+    }
+  }
+}
+
+// Every ticket so far, and every server's last, is below the roll's first check. So only a later
+// ticket can meet `roll_restarts_safely` (P12).
+pub spec fn earlier_probes_are_void(cluster: Cluster) -> Bool {
+  roll = cluster.coordinator.roll else return true
+  roll.checks_from >= cluster.coordinator.next
+    and every _, state in cluster.servers { state.last < roll.checks_from }
 }
