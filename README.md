@@ -22,7 +22,13 @@ That prints:
 `roll` has the coordinator do this by itself, for every group or for those listed after it. It
 restarts one server at a time, and probes the group before each. `status` shows what a roll is
 waiting for, and `skip`, `pause`, `resume` and `halt` control it. A server is finished once its
-`done` closes its restart ticket, so a roll may go on past a server that dies after reporting `done`.
+`done` closes its restart ticket, so a roll may go on past a server that dies after reporting
+`done`.
+
+`replace S` tells the coordinator that a blank machine has taken a dead server's place. That closes
+the ticket that the server held. A roll skips the server if it was in the middle of its restart, and
+probes its current group afresh. The new machine's last isn't put back to 0, so that a late message
+for the old one can't take it down. NOTES.md says more.
 
 It exits with 0 at the end of the input, and with 2 for a bad line or any argument.
 
@@ -32,16 +38,20 @@ begin at an event that has been read, and stop at its reply, before that's worde
 program to panic in place of replying. Today it only does that if a counter overflows, which no run
 reaches, but the proofs wouldn't refuse a new call of `panic`.
 
-Whatever is lost, delayed, repeated, cut or crashed:
+Whatever is lost, delayed, repeated, cut, crashed or replaced:
 - A restart is granted exactly when R4 allows it, and then more than half of the group is left with
   no open ticket (P1). At all times, fewer than half of a group hold restart tickets.
 - Open restart tickets never belong to two groups (P4).
 - A server that a restart takes down keeps that ticket open until it's up again (P4). A ticket only
-  closes when its own server's `done`, with its own number, is delivered (P3).
+  closes when its own server's `done`, with its own number, is delivered (P3), or when that server
+  is replaced.
 - Unless it crashes, a server only goes down for its open restart ticket, and no ticket takes it
   down twice (P2, P5).
 - No ticket number or message id is given out twice, and no server reports `done` for a number
-  above the highest that it has received.
+  above its last, which never falls.
+- A replaced server is up with no ticket, no roll waits for its restart to end, and no restart
+  that's in flight can take it down (P10).
+- A replacement leaves every other server's state, ticket and progress in a roll as they were (P11).
 
 **That doesn't mean that a majority is really up.** A server that has crashed or been cut counts as
 available until it's probed (R13), and a restart that's been granted goes ahead even if others fail
@@ -50,17 +60,18 @@ afterwards. NOTES.md has the cases.
 For a roll, under the same faults:
 - It only restarts a server when no other restart is open, and more than half of the group are left
   with no ticket. Each of those has really received a probe that was opened since the roll began and
-  since the last restart closed (P7). It may have crashed since it answered.
+  since the last restart closed (P7), and since the last replacement in any group (P12). It may have
+  crashed since it answered.
 - It only restarts a server that's waiting, and none goes back to waiting, so it restarts none twice.
   It ends exactly when all are finished or skipped, with the right totals. A server is only finished
-  when a restart ticket from during the roll closes, and such a ticket only closes once its server
-  has gone down and come back (P8).
+  when its `done` closes a restart ticket from during the roll, which only happens once it has gone
+  down and come back (P8). If a replacement closes that ticket, the server is skipped.
 - It opens no ticket while C is down, it's paused or a restart is open. Its tickets are only for its
   own servers, and it closes none.
 - While C is up, a roll that isn't paused always has an open ticket to wait for. That it then
   finishes (P9) is only tested.
 
-Each event follows R1 to R15, before the roll takes its steps:
+Each event follows R1 to R15, R18 and R19, before the roll takes its steps:
 - It's refused exactly when the rules say so, for their first reason, and then changes nothing.
 - Otherwise its answer, the messages that it sends, and the new state of C, the servers and the
   network are those of the rules, and nothing else changes. For instance, a `group` adds just its
@@ -78,20 +89,23 @@ No lookup or index in this program's code can fail, including in the reading and
   after every event, and as a whole through main (P6). That model also checks the proofs' reading of
   the rules.
 - The order in which a roll takes its groups and servers, exactly which it probes, what `status`
-  prints, and that main takes the roll's steps after each accepted event. Random runs with rolls are
-  compared with the model too.
+  prints, and that main takes the roll's steps after each accepted event. Random runs with rolls, and
+  with replacements, are compared with the model too.
 - That a roll finishes once the faults end (P9). This is tried after random runs, and after any two
   faults or commands in a row at each point of a roll of three or of five servers, where the events
-  that name a server name one of two. These runs watch P7 and P8 too.
+  that name a server name one of two. These runs include replacements, and watch P7, P8 and P10 to
+  P12 too. A roll also has to finish if no server ever boots, and each that's down is replaced.
 - That all tickets close once the faults end. This is tried after random runs with every kind of
   fault, and from every state of three small worlds: one server with three tickets and three
   messages in flight, and two servers, of one group or of two, with two of each. The worlds have
-  drops, copies, ticks, cuts, and crashes of the servers and C. These runs watch P4 and P5 too.
+  drops, copies, ticks, cuts, replacements, and crashes of the servers and C. These runs watch P4
+  and P5 too.
 - Size: the built program is run on over a million events, on 200,000 groups and on one group of
   400,001 servers. Each run takes about a second. A whole roll of 100,000 groups of three takes
-  about two. It's also run on 100,000 small rolls, and on a roll of one group of 200,000 in which
-  every server is probed and then skipped. A whole roll of such a group is out of reach, since R16
-  probes all of a group before each restart.
+  about three, whether its servers come back or are all replaced. It's also run on 100,000 small
+  rolls, and on rolls of one group of 200,000 in which every server is probed and then skipped or
+  replaced. A whole roll of such a group is out of reach, since R16 probes all of a group before
+  each restart.
 
 Nothing is proved about time or memory.
 
@@ -102,6 +116,6 @@ Lines are read by src/event.stet and worded by src/output.stet, and only src/mai
 and output.
 
 The claims about the whole cluster are on `Cluster`, `Cluster.apply` and `Cluster.advance_roll`.
-They're written in the terms of src/rules.stet and src/roll_rules.stet (R1 to R16) and
-src/safety.stet (P4, P5, P7 to P9), which are never built. If an edit to an event is wrong, its
+They're written in the terms of src/rules.stet and src/roll_rules.stet (R1 to R16, R18, R19) and
+src/safety.stet (P4, P5, P7 to P12), which are never built. If an edit to an event is wrong, its
 proof can search for minutes before it fails, so run `stet test` first.
