@@ -33,13 +33,13 @@ for the old one can't take it down. NOTES.md says more.
 It exits with 0 at the end of the input, and with 2 for a bad line or any argument.
 
 ## What's proved
-The proofs cover the cluster from its start through any events, in any order and at any size. They
-begin at an event that has been read, and stop at its reply, before that's worded. They allow the
-program to panic in place of replying. Today it only does that if a counter overflows, which no run
-reaches, but the proofs wouldn't refuse a new call of `panic`.
+The proofs cover any events, in any order and at any size, but not how a line is read or an answer
+is printed. They allow the program to panic in place of answering. Today it only does that if a
+counter overflows, which no run reaches. Numbers such as R4 and P1 refer to SPEC.md, and a server's
+*last* is the highest ticket number that it knows of.
 
 Whatever is lost, delayed, repeated, cut, crashed or replaced:
-- A restart is granted exactly when R4 allows it, and then more than half of the group is left with
+- `restart` is granted exactly when R4 allows it, and then more than half of the group is left with
   no open ticket (P1). At all times, fewer than half of a group hold restart tickets.
 - Open restart tickets never belong to two groups (P4).
 - A server that a restart takes down keeps that ticket open until it's up again (P4). A ticket only
@@ -49,34 +49,42 @@ Whatever is lost, delayed, repeated, cut, crashed or replaced:
   down twice (P2, P5).
 - No ticket number or message id is given out twice, and no server reports `done` for a number
   above its last, which never falls.
-- A replaced server is up with no ticket, no roll waits for its restart to end, and no restart
-  that's in flight can take it down (P10).
-- A replacement leaves every other server's state, ticket and progress in a roll as they were (P11).
+- `replace` leaves its server up with no ticket, and no roll waits for the old machine's restart
+  (P10). No restart that was sent to the old machine can take the new one down.
+- `replace` changes no other server and closes no other ticket (P11). In a roll, the others stay
+  waiting, restarting, finished or skipped, but their answers to earlier probes no longer count.
 
 **That doesn't mean that a majority is really up.** A server that has crashed or been cut counts as
 available until it's probed (R13), and a restart that's been granted goes ahead even if others fail
-afterwards. NOTES.md has the cases.
+afterwards. A blank machine counts as available at once, whether or not it has the group's data.
+REVIEWS.md has examples.
+
+**These rules assume that a new machine is given a last** (R18), as the simulated one is. A real one
+that started at 0 could be taken down by a late restart, with no ticket open.
 
 For a roll, under the same faults:
-- It only restarts a server when no other restart is open, and more than half of the group are left
-  with no ticket. Each of those has really received a probe that was opened since the roll began and
-  since the last restart closed (P7), and since the last replacement in any group (P12). It may have
-  crashed since it answered.
-- It only restarts a server that's waiting, and none goes back to waiting, so it restarts none twice.
-  It ends exactly when all are finished or skipped, with the right totals. A server is only finished
-  when its `done` closes a restart ticket from during the roll, which only happens once it has gone
-  down and come back (P8). If a replacement closes that ticket, the server is skipped.
+- It only restarts a server when no other restart is open, and the others that have answered a fresh
+  probe make up more than half of its group (P7, P12). They may have crashed since they answered. A
+  probe is fresh if it was opened during the roll, and no restart has closed and no server in any
+  group has been replaced since.
+- It restarts no server twice. Unless it's halted, it ends exactly when all its servers are finished
+  or skipped, with the right totals (P8).
+- A server is only finished once it has gone down for a restart that was opened during the roll,
+  come back and reported `done` (P8). It may have crashed again since. If it's replaced while that
+  restart is open, it counts as skipped.
 - It opens no ticket while C is down, it's paused or a restart is open. Its tickets are only for its
   own servers, and it closes none.
-- While C is up, a roll that isn't paused always has an open ticket to wait for. That it then
-  finishes (P9) is only tested.
+- While C is up, a roll that isn't paused always has an open ticket to wait for.
+
+It's only tested that a roll takes its servers in order, restarts each as soon as it may, and
+finishes (P9).
 
 Each event follows R1 to R15, R18 and R19, before the roll takes its steps:
 - It's refused exactly when the rules say so, for their first reason, and then changes nothing.
 - Otherwise its answer, the messages that it sends, and the new state of C, the servers and the
   network are those of the rules, and nothing else changes. For instance, a `group` adds just its
-  servers, in order, and a `tick` or C's boot resends exactly the open tickets, ascending. Of a
-  roll, that covers which servers it has and how far each has got, but not their order.
+  servers, in order, and a `tick` or C's boot resends exactly the open tickets, ascending. For a
+  roll, this covers which servers it has and how far each has got, but not their order.
 
 The permission, receipt and closing functions also meet P1, P2 and P3 for any input.
 
@@ -88,9 +96,9 @@ No lookup or index in this program's code can fail, including in the reading and
   to be read as the event that it spells. Random runs are compared with a separate model's text
   after every event, and as a whole through main (P6). That model also checks the proofs' reading of
   the rules.
-- The order in which a roll takes its groups and servers, exactly which it probes, what `status`
-  prints, and that main takes the roll's steps after each accepted event. Random runs with rolls, and
-  with replacements, are compared with the model too.
+- The order in which a roll takes its groups and servers, exactly which it probes, how soon it
+  restarts one, what `status` prints, and that main takes the roll's steps after each accepted
+  event. Random runs with rolls, and with replacements, are compared with the model too.
 - That a roll finishes once the faults end (P9). This is tried after random runs, and after any two
   faults or commands in a row at each point of a roll of three or of five servers, where the events
   that name a server name one of two. These runs include replacements, and watch P7, P8 and P10 to
