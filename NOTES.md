@@ -1,15 +1,7 @@
 # Notes
 
 ## Open questions
-- **What is a replaced server's last?** The ticket has it start "as a new server does", and doesn't
-  mention last, which is 0 for a new server. But the old machine's messages may still be in flight.
-  At 0, a late `restart` would take the new machine down with no ticket open, perhaps for the second
-  time, while a fellow or another group restarts. That breaks rules 3, 4 and 6 below. So the server
-  keeps its last, which rises to the number of any restart ticket that the replacement closes (R18).
-  This shows in `show`, in the `done` that it sends at a later boot, and in its answer to a late
-  `restart`, which is `repeated` or `ignored`. A real blank machine has to be given that number
-  before it takes any message. The alternative is to start at 0 and discard the server's messages,
-  which a real network can't promise.
+None.
 
 ## What must always hold
 1. A restart is never permitted unless a majority of the server's group is left, counting only
@@ -46,6 +38,9 @@
 - A file on standard input is read up to the size that it had at the start, even if that's in the
   middle of a line. Lines added later are ignored, and a file that shrinks stops the run with exit
   code 1. Use a pipe for events that are still being written.
+- A replaced server keeps its last, which rises to the number of any restart ticket that it held
+  (R18), so that a late `restart` for the old machine can't take the new one down. A real blank
+  machine has to be given that number before it takes any message.
 - A skipped or finished server stays so if it's then restarted by hand.
 - `roll` with no groups present answers `rolling 0`, and ends at once.
 - Only LF ends a line, and only a space separates fields. A CR, a tab or a byte outside ASCII is
