@@ -43,6 +43,7 @@ pub type Cluster {
   claim every pub method { safety.numbers_are_never_reused(old self, self) }
   claim every pub method { safety.lasts_never_fall(old self, self) }
   claim every pub method { safety.restarts_stay_open(old self, self) }
+  claim every pub method { safety.void_probes_stay_void(old self, self) }
 
 pub spec fn open_ticket_of(coordinator: Coordinator, name: Str) -> Ticket? {
   ticket_in(coordinator.roster.members, name)
@@ -119,9 +120,11 @@ pub fn Cluster.apply(edit self, event: Event) -> Reply {
   claim safety.only_new_restarts_take_down(old self, event, self)
   claim safety.only_done_or_replace_closes(old self, event, self)
   claim if succeeds and event is :replace(name) {
-    safety.holds_up_nothing(self, name)
-      and safety.others_are_untouched(old self, name, self)
-      and safety.earlier_probes_are_void(self)
+    safety.holds_up_nothing(self, name) and safety.others_are_untouched(old self, name, self)
+  }
+
+  claim if succeeds and event is :tick | :boot(:coordinator) | :control(:resume) | :replace(_) {
+    safety.earlier_probes_are_void(self)
   }
 
   match event {

@@ -1,4 +1,4 @@
-// The harm that must never happen to a server (P4, P5, P7 to P12), as terms for the claims in
+// The harm that must never happen to a server (P4, P5, P7 to P13), as terms for the claims in
 // cluster.stet.
 //
 // They compare the cluster before and after one event, and find a restart by which server went
@@ -162,9 +162,15 @@ pub spec fn others_are_untouched(was: Cluster, replaced: Str, now: Cluster) -> B
 }
 
 // Every ticket so far, and every server's last, is below the roll's first check. So only a later
-// ticket can meet `roll_restarts_safely` (P12).
+// ticket can meet `roll_restarts_safely` (P12, P13).
 pub spec fn earlier_probes_are_void(cluster: Cluster) -> Bool {
   roll = cluster.coordinator.roll else return true
   roll.checks_from >= cluster.coordinator.next
     and every _, state in cluster.servers { state.last < roll.checks_from }
+}
+
+// A roll never counts a probe from before it began, or one that it has stopped counting.
+pub spec fn void_probes_stay_void(was: Cluster, now: Cluster) -> Bool {
+  roll = now.coordinator.roll else return true
+  roll.checks_from >= (was.coordinator.roll?.checks_from else was.coordinator.next)
 }

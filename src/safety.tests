@@ -1,5 +1,5 @@
 // Watches the cluster for the harm that must never happen, without using the model (P4, P5, and
-// P7 to P12).
+// P7 to P13).
 import ./cluster { Answer, Progress, Server }
 import ./ticket { Ticket }
 import ./workload { Workload }
@@ -18,7 +18,7 @@ type WatchedRoll {
   servers: Set<Text>,  // those that weren't skipped
   is_paused: Bool = false,
   first_ticket: Int,
-  fresh_from: Int,               // the first since the start, a restart's close or a replacement
+  fresh_from: Int,               // the first since the start, a tick, a restart or a replacement
   answered: Set<Text> = Set(),   // those whose answer to a fresh probe has reached C
   asked: Set<Text> = Set(),      // those that the roll has restarted
   went_down: Set<Text> = Set(),  // for a restart
@@ -96,6 +96,10 @@ fn Watched.follow_roll(edit self, next: Event, answer: Answer, tickets: [(Text, 
     :control(:pause) => roll.is_paused = true
     :control(:resume) => roll.is_paused = false
     :control(:halt) => @roll = none
+    :tick => {
+      roll.fresh_from = next_ticket
+      roll.answered.clear()
+    }
     :replace(name) => {
       roll.fresh_from = next_ticket
       roll.answered.clear()
