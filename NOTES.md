@@ -20,10 +20,12 @@ None.
    closed. (P7)
 9. A roll restarts no server twice, and says `rolled` only when each server that wasn't skipped has
    really gone down and come back since it began. (P8)
-10. Once faults end, a roll that isn't paused or halted finishes. (P9)
+10. Once faults end, a roll that isn't paused or halted finishes, so long as ticks are further apart
+    than a round trip. (P9)
 11. Once a server is replaced, the ticket that it held holds up nothing. (P10)
 12. A replacement changes no other server, and closes no other server's ticket. (P11)
 13. A roll never relies on a probe that was opened before a replacement. (P12)
+14. A roll never relies on a probe that was opened before the latest accepted tick. (P13)
 
 ## Other rules
 - A server is finished when its `done` closes its restart ticket, since no probe can show that it

@@ -25,6 +25,12 @@ waiting for, and `skip`, `pause`, `resume` and `halt` control it. A server is fi
 `done` closes its restart ticket, so a roll may go on past a server that dies after reporting
 `done`.
 
+Each `tick` voids the roll's earlier probes, even those that are answered afterwards, so a roll that
+has stalled probes again before it goes on. That leaves two limits:
+- A server can still crash just after answering.
+- A roll only advances when probes are opened and answered between one tick and the next, so **ticks
+  must be further apart than a round trip.**
+
 `replace S` tells the coordinator that a blank machine has taken a dead server's place. That closes
 the ticket that the server held. A roll skips the server if it was in the middle of its restart, and
 probes its current group afresh. The new machine's last isn't put back to 0, so that a late message
@@ -64,9 +70,9 @@ that started at 0 could be taken down by a late restart, with no ticket open.
 
 For a roll, under the same faults:
 - It only restarts a server when no other restart is open, and the others that have answered a fresh
-  probe make up more than half of its group (P7, P12). They may have crashed since they answered. A
-  probe is fresh if it was opened during the roll, and no restart has closed and no server in any
-  group has been replaced since.
+  probe make up more than half of its group (P7, P12, P13). They may have crashed since they
+  answered. A probe is fresh if it was opened during the roll, and after the latest `tick`, `resume`,
+  boot of C, close of a restart and replacement in any group.
 - It restarts no server twice. Unless it's halted, it ends exactly when all its servers are finished
   or skipped, with the right totals (P8).
 - A server is only finished once it has gone down for a restart that was opened during the roll,
@@ -102,7 +108,8 @@ No lookup or index in this program's code can fail, including in the reading and
 - That a roll finishes once the faults end (P9). This is tried after random runs, and after any two
   faults or commands in a row at each point of a roll of three or of five servers, where the events
   that name a server name one of two. These runs include replacements, and watch P7, P8 and P10 to
-  P12 too. A roll also has to finish if no server ever boots, and each that's down is replaced.
+  P13 too. A roll also has to finish if no server ever boots, and each that's down is replaced, and
+  if ticks keep coming, one and a half round trips apart.
 - That all tickets close once the faults end. This is tried after random runs with every kind of
   fault, and from every state of three small worlds: one server with three tickets and three
   messages in flight, and two servers, of one group or of two, with two of each. The worlds have

@@ -131,7 +131,7 @@ pub fn Cluster.apply(edit self, event: Event) -> Reply {
     :group(name, servers) => @add_group(name, servers)
     :restart(name) => @open_ticket(name, :restart)
     :probe(name) => @open_ticket(name, :probe)
-    :tick => Reply { answer: :ok, sent: @resend_tickets() }
+    :tick => @tick()
     :deliver(id) => @deliver(id)
     :duplicate(id) => @duplicate(id)
     :drop(id) => @drop_message(id)
@@ -190,6 +190,12 @@ fn Cluster.add_group(edit self, group: Str, names: [Text]) -> Reply {
 fn Cluster.open_ticket(edit self, name: Str, kind: Kind) -> Reply {
   opened = @coordinator.open_ticket(name, kind)
   Reply { answer: :opened(opened), sent: [@network.send(name, :request(opened))] }
+}
+
+fn Cluster.tick(edit self) -> Reply {
+  sent = @resend_tickets()
+  @coordinator.forget_checks()
+  Reply { answer: :ok, sent }
 }
 
 fn Cluster.resend_tickets(edit self) -> List<Message> {

@@ -197,6 +197,14 @@ pub fn Coordinator.boot(edit self) {
 
   if @is_up { fail Refusal.up }
   @is_up = true
+  @forget_checks()
+}
+
+// Leaves no server checked, if there's a roll (R15).
+pub fn Coordinator.forget_checks(edit self) {
+  claim identical(self, Coordinator { ..old self, roll: @roll })
+  claim @roll?.is_paused == old @roll?.is_paused and roll_rules.checks_began_again(old self, self)
+
   if edit @roll is some(roll) {
     spec was = roll.lineup.entries
     roll.forget_checks(@next)

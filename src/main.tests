@@ -319,39 +319,124 @@ test "a roll waits for a crashed fellow, and stops at its first victim" with sce
     > tick
     ok
     send m6 C b probe 2
+    send m7 C a probe 4
+    send m8 C c probe 5
     > deliver m6
     alive 2
-    send m7 b C done 2
+    send m9 b C done 2
     > deliver m7
-    closed 2
-    send m8 C a restart 4
+    alive 4
+    send m10 a C done 4
     > deliver m8
-    restarting 4
+    alive 5
+    send m11 c C done 5
+    > deliver m9
+    closed 2
+    send m12 C b probe 6
+    > deliver m10
+    closed 4
+    > deliver m11
+    closed 5
+    > deliver m12
+    alive 6
+    send m13 b C done 6
+    > deliver m13
+    closed 6
+    send m14 C a restart 7
+    > deliver m14
+    restarting 7
     > boot a
     up
-    send m9 a C done 4
+    send m15 a C done 7
+    > crash a
+    down
+    > deliver m15
+    closed 7
+    send m16 C a probe 8
+    send m17 C b probe 9
+    send m18 C c probe 10
+    > deliver m16
+    lost
+    > deliver m17
+    alive 9
+    send m19 b C done 9
+    > deliver m18
+    alive 10
+    send m20 c C done 10
+    > deliver m19
+    closed 9
+    > deliver m20
+    closed 10
+    > status
+    rolling 1 0 2
+    open g a probe 8
+    """)
+}
+
+test "a server that answers a resent probe is probed again before a restart" with scenarios {
+  expect_transcript("""
+    > group g a b c
+    ok
+    > crash b
+    down
+    > roll
+    rolling 3
+    send m1 C a probe 1
+    send m2 C b probe 2
+    send m3 C c probe 3
+    > deliver m1
+    alive 1
+    send m4 a C done 1
+    > deliver m2
+    lost
+    > deliver m3
+    alive 3
+    send m5 c C done 3
+    > deliver m4
+    closed 1
+    > deliver m5
+    closed 3
+    > status
+    rolling 0 0 3
+    open g b probe 2
+    > boot b
+    up
+    > tick
+    ok
+    send m6 C b probe 2
+    send m7 C a probe 4
+    send m8 C c probe 5
+    > deliver m6
+    alive 2
+    send m9 b C done 2
+    > deliver m7
+    alive 4
+    send m10 a C done 4
+    > deliver m8
+    alive 5
+    send m11 c C done 5
+    > boot a
+    refused up
     > crash a
     down
     > deliver m9
-    closed 4
-    send m10 C a probe 5
-    send m11 C b probe 6
-    send m12 C c probe 7
+    closed 2
+    send m12 C b probe 6
     > deliver m10
-    lost
+    closed 4
     > deliver m11
+    closed 5
+    > deliver m12
     alive 6
     send m13 b C done 6
-    > deliver m12
-    alive 7
-    send m14 c C done 7
     > deliver m13
     closed 6
+    send m14 C a restart 7
     > deliver m14
-    closed 7
+    lost
     > status
-    rolling 1 0 2
-    open g a probe 5
+    rolling 0 0 3
+    open g a restart 7
     """)
 }
 

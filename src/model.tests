@@ -93,6 +93,7 @@ fn Model.open(edit self, kind: Str, server: Str) -> Text {
 fn Model.tick(edit self) -> Text {
   if not @is_up { return "refused down" }
   for open in copy @tickets { @send("C", open.server, open.kind, open.number) }
+  @checked = []
   "ok"
 }
 
@@ -142,11 +143,7 @@ fn Model.switch_coordinator(edit self, verb: Str) -> Text {
   state = if verb == "boot" { "up" } else { "down" }
   if @is_up == (verb == "boot") { return "refused {state}" }
   @is_up = not @is_up
-  if @is_up {
-    @checked = []
-    _ = @tick()
-  }
-
+  if @is_up { _ = @tick() }
   state
 }
 

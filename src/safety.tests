@@ -235,6 +235,27 @@ test "a roll finishes if no server ever boots, and each that's down is replaced"
   expect watched.cluster.coordinator.roster.open_tickets().is_empty()
 }
 
+// A message takes one step to arrive, so a round trip takes two.
+test "a roll finishes while ticks keep coming, further apart than a round trip" (seed: u32) {
+  var watched = watch_rolls(seed, has_replacements: true)
+  watched.step(:boot(:coordinator))
+  watched.step(:control(:resume))
+  for name in watched.cluster.servers.keys() {
+    watched.step(:heal(name))
+    watched.step(:boot(:server(name)))
+  }
+
+  for step in 1..=300 {
+    if step % 3 == 0 { watched.step(:tick) }
+    for message in watched.cluster.network.messages() {
+      watched.step(:deliver(message.id))
+      watched.step(:boot(:server(message.server)))
+    }
+  }
+
+  expect watched.cluster.coordinator.roll is none
+}
+
 // Tries every row of up to `length` faults or commands, and then lets the roll finish.
 fn disturb(watched: Watched, length: Int) {
   var finished = copy watched
