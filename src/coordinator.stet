@@ -368,6 +368,17 @@ fn Coordinator.restart_first(edit self, group: Span) -> (Text, Ticket)? {
 
 // Returns the open tickets that are restarts or belong to the current group, ascending (R17).
 pub fn Coordinator.tickets_in_the_way(self) -> List<(Text, Ticket)> {
+  claim every server, member in @roster.members {
+    if member.ticket is some(ticket) and ticket.kind == :restart { result.has((server, ticket)) }
+  }
+
+  claim every (server, ticket) in result {
+    roster.ticket_in(@roster.members, server) == ticket
+      and (ticket.kind == :restart or @roll is not none)
+  }
+
+  claim every i in 1..result.size { result[i - 1].1.number < result[i].1.number }
+
   roll = @roll else return []
   group = roll.lineup.current_group() else return @roster.restarts_and_probes(Set())
   @roster.restarts_and_probes(Set.of(roll.lineup.members_with(group, :pending)))

@@ -1685,6 +1685,22 @@ test "any run with replacements agrees with the model" (seed: u32) {
   _ = compare_with_model(seed, 600, has_rolls: each(false, true), has_replacements: true)
 }
 
+test "status always lists the same restarts as show (P14)" (seed: u32) {
+  var cluster = Cluster(), workload = Workload(seed, each(false, true), has_replacements: true)
+  for _ in 0..400 {
+    _ = respond(edit cluster, event.parse(workload.next_line(cluster)))
+    shown = respond(edit cluster, :show).lines().filter_map(line => {
+      [group, server, _, _, "last", _, "open", "restart", number] =
+        line.words().list() else return none
+      "open {group} {server} restart {number}"
+    })
+
+    status = respond(edit cluster, :status)
+    listed = status.lines().filter(line => line.contains(" restart "))
+    expect listed.sorted().join("\n") == shown.sorted().join("\n")
+  }
+}
+
 test "a long run through main prints the model's answers, up to its first bad line" (seed: u32)
     with scenarios {
   var cluster = Cluster(), model = Model(), workload = Workload(seed), input = "", stdout = ""
