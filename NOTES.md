@@ -26,6 +26,7 @@ None.
 12. A replacement changes no other server, and closes no other server's ticket. (P11)
 13. A roll never relies on a probe that was opened before a replacement. (P12)
 14. A roll never relies on a probe that was opened before the latest accepted tick. (P13)
+15. `status` shows every open restart ticket, with or without a roll. (P14)
 
 ## Other rules
 - A server is finished when its `done` closes its restart ticket, since no probe can show that it

@@ -25,6 +25,9 @@ waiting for, and `skip`, `pause`, `resume` and `halt` control it. A server is fi
 `done` closes its restart ticket, so a roll may go on past a server that dies after reporting
 `done`.
 
+`halt` doesn't withdraw a restart that has been granted. `status` lists every restart that's still
+open, with or without a roll.
+
 Each `tick` voids the roll's earlier probes, even those that are answered afterwards, so a roll that
 has stalled probes again before it goes on. That leaves two limits:
 - A server can still crash just after answering.
@@ -92,6 +95,9 @@ Each event follows R1 to R15, R18 and R19, before the roll takes its steps:
   servers, in order, and a `tick` or C's boot resends exactly the open tickets, ascending. For a
   roll, this covers which servers it has and how far each has got, but not their order.
 
+The tickets that `status` is given to print are open and in ascending order, and include every
+restart (P14). With no roll, they include no probe.
+
 The permission, receipt and closing functions also meet P1, P2 and P3 for any input.
 
 No lookup or index in this program's code can fail, including in the reading and the wording.
@@ -104,7 +110,8 @@ No lookup or index in this program's code can fail, including in the reading and
   the rules.
 - The order in which a roll takes its groups and servers, exactly which it probes, how soon it
   restarts one, what `status` prints, and that main takes the roll's steps after each accepted
-  event. Random runs with rolls, and with replacements, are compared with the model too.
+  event. Random runs with rolls, and with replacements, are compared with the model too, and
+  `status` has to print the same restarts as `show`.
 - That a roll finishes once the faults end (P9). This is tried after random runs, and after any two
   faults or commands in a row at each point of a roll of three or of five servers, where the events
   that name a server name one of two. These runs include replacements, and watch P7, P8 and P10 to

@@ -379,7 +379,7 @@ pub fn Coordinator.tickets_in_the_way(self) -> List<(Text, Ticket)> {
 
   claim every i in 1..result.size { result[i - 1].1.number < result[i].1.number }
 
-  roll = @roll else return []
+  roll = @roll else return @roster.restarts_and_probes(Set())
   group = roll.lineup.current_group() else return @roster.restarts_and_probes(Set())
   @roster.restarts_and_probes(Set.of(roll.lineup.members_with(group, :pending)))
 }

@@ -1008,6 +1008,7 @@ test "halt leaves the roll's restart open, and another roll can follow" with sce
     ok
     > status
     idle
+    open g a restart 4
     > restart x
     refused busy
     > tick

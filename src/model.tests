@@ -253,6 +253,7 @@ fn Model.advance(edit self) {
 }
 
 fn Model.current_group(self) -> List<Rolled> {
+  if @roll == "idle" { return [] }
   first = @rolled.first_where(each => each.stage == "waiting") else return []
   @rolled.filter(each => each.group == first.group)
 }
@@ -260,9 +261,9 @@ fn Model.current_group(self) -> List<Rolled> {
 fn Model.count(self, stage: Str) -> Int { @rolled.count(each => each.stage == stage) }
 
 fn Model.status(self) -> Text {
-  if @roll == "idle" { return "idle" }
   left = @count("waiting") + @count("restarting")
   var lines: List<Text> = ["{@roll} {@count("finished")} {@count("skipped")} {left}"]
+  if @roll == "idle" { lines = ["idle"] }
   for open in @tickets {
     node =
       @nodes.first_where(each => each.name == open.server) else panic("servers are never removed")

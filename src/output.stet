@@ -59,9 +59,13 @@ fn state_text(cluster: Cluster) -> Text {
 }
 
 fn status_text(coordinator: Coordinator) -> Text {
-  roll = coordinator.roll else return "idle"
-  state = if roll.is_paused { "paused" } else { "rolling" }
-  var text = "{state} {roll.lineup.finished} {roll.lineup.skipped} {roll.lineup.left()}"
+  var text: Text = if coordinator.roll is some(roll) {
+    state = if roll.is_paused { "paused" } else { "rolling" }
+    "{state} {roll.lineup.finished} {roll.lineup.skipped} {roll.lineup.left()}"
+  } else {
+    "idle"
+  }
+
   for (name, ticket) in coordinator.tickets_in_the_way() {
     text.add("\nopen {coordinator.roster.members[name].group} {name} {ticket_text(ticket)}")
   }
