@@ -27,6 +27,7 @@ None.
 13. A roll never relies on a probe that was opened before a replacement. (P12)
 14. A roll never relies on a probe that was opened before the latest accepted tick. (P13)
 15. `status` shows every open restart ticket, with or without a roll. (P14)
+16. No line is cut short when its rest is there to be read. (P15)
 
 ## Other rules
 - A server is finished when its `done` closes its restart ticket, since no probe can show that it
@@ -38,9 +39,9 @@ None.
   again once its ticket closes.
 - Until a restart ticket's server is back or replaced, every other group is refused `busy`, and a
   roll waits. A server that's up but cut can't be replaced, so it has to be healed or to crash.
-- A file on standard input is read up to the size that it had at the start, even if that's in the
-  middle of a line. Lines added later are ignored, and a file that shrinks stops the run with exit
-  code 1. Use a pipe for events that are still being written.
+- A file that shrinks has its remaining whole lines answered before the run stops. If standard input
+  was already partly read, or is open for writing too, it's read like a pipe: what's added is read,
+  but shrinking isn't noticed.
 - A replaced server keeps its last, which rises to the number of any restart ticket that it held
   (R18), so that a late `restart` for the old machine can't take the new one down. A real blank
   machine has to be given that number before it takes any message.

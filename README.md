@@ -39,7 +39,12 @@ the ticket that the server held. A roll skips the server if it was in the middle
 probes its current group afresh. The new machine's last isn't put back to 0, so that a late message
 for the old one can't take it down. NOTES.md says more.
 
-It exits with 0 at the end of the input, and with 2 for a bad line or any argument.
+A file on standard input is read to the end that it has when the program gets there. The program
+doesn't wait for more, and a last line with no LF counts, so **use a pipe if the writer may fall
+behind.** Otherwise a half-written `restart s12` could restart s1.
+
+It exits with 0 at the end of the input, with 1 if that can't be read or is a file that shrinks, and
+with 2 for a bad line or any argument.
 
 ## What's proved
 The proofs cover any events, in any order and at any size, but not how a line is read or an answer
@@ -122,6 +127,8 @@ No lookup or index in this program's code can fail, including in the reading and
   messages in flight, and two servers, of one group or of two, with two of each. The worlds have
   drops, copies, ticks, cuts, replacements, and crashes of the servers and C. These runs watch P4
   and P5 too.
+- That no line is cut short (P15). The built program reads files that grow or shrink at each point
+  of a line.
 - Size: the built program is run on over a million events, on 200,000 groups and on one group of
   400,001 servers. Each run takes about a second. A whole roll of 100,000 groups of three takes
   about three, whether its servers come back or are all replaced. It's also run on 100,000 small

@@ -2,9 +2,37 @@
 must only panic explicitly
 
 import io
+import streams
+import system
 import ./cluster { Cluster }
 import ./event { Event }
 import ./output
+
+// A file on standard input, which is read to the end that it has when the program gets there.
+// `io.stdin` would stop at the size that it had at the start, even in the middle of a line.
+type InputFile { file: io.File, size: Size, at: Size = 0, has_shrunk: Bool = false }
+
+// Once the file has shrunk, neither its end nor anything that's added can finish a line.
+fn InputFile.next_chunk(edit self) -> List<u8>? {
+  chunk = @file.next_at(edit @at)
+  size = @file.size()
+  if size < @size { @has_shrunk = true }
+  if @has_shrunk and (chunk is none or size > @size) { fail @file.error(:busy) }
+  @size = size
+  chunk
+}
+
+type Input { file: InputFile? }  // none for a pipe or a terminal
+
+fn Input.open() -> Input {
+  file = io.open_stdin() else return Input { file: none }
+  size = file.size()
+  Input { file: InputFile { file, size } }
+}
+
+fn Input.next_chunk(edit self) -> List<u8>? {
+  if edit @file is some(file) { file.next_chunk() } else { io.read_stdin_chunk() }
+}
 
 fn respond(edit cluster: Cluster, event: Event) -> Text {
   reply = cluster.apply(event) catch reason { return output.refusal_text(reason) }
@@ -15,14 +43,14 @@ fn respond(edit cluster: Cluster, event: Event) -> Text {
 
 // Returns the exit code.
 fn run() -> u8 {
-  var cluster = Cluster(), input = io.stdin(), line_number = 0
-
-  // `read_line` would drop a CR or a byte-order mark, and those make a line bad.
-  while input.read_until('\n') is some(line) {
-    line_number += 1
+  var cluster = Cluster(), input = Input.open(), lines = streams.LineReader.new(system.no_limit)
+  while lines.next(() => input.next_chunk()) {
+    // `lines.line()` would drop a CR, which makes a line bad.
+    whole = lines.line_with_ending()
+    line = whole.strip_suffix("\n") else whole
     if line.is_empty() { continue }
     parsed = event.parse(line) catch problem {
-      io.print_error("line {line_number}: {problem.name}")
+      io.print_error("line {lines.number}: {problem.name}")
       return 2
     }
 
