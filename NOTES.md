@@ -28,6 +28,7 @@ None.
 14. A roll never relies on a probe that was opened before the latest accepted tick. (P13)
 15. `status` shows every open restart ticket, with or without a roll. (P14)
 16. No line is cut short when its rest is there to be read. (P15)
+17. No answer is held back noticeably by later lines. (P16)
 
 ## Other rules
 - A server is finished when its `done` closes its restart ticket, since no probe can show that it

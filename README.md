@@ -129,6 +129,10 @@ No lookup or index in this program's code can fail, including in the reading and
   and P5 too.
 - That no line is cut short (P15). The built program reads files that grow or shrink at each point
   of a line.
+- That no answer waits noticeably for later lines (P16). With 100,000 groups, and with one group of
+  150,000, a grant has to be out within half a second when a thousand of any kind of event are queued
+  behind it. In random runs, each event's estimated work has to cover the lines that it prints and
+  the roll's records that it changes.
 - Size: the built program is run on over a million events, on 200,000 groups and on one group of
   400,001 servers. Each run takes about a second. A whole roll of 100,000 groups of three takes
   about three, whether its servers come back or are all replaced. It's also run on 100,000 small
@@ -142,7 +146,9 @@ Nothing is proved about time or memory.
 The core is src/roster.stet (P1, P3), src/server.stet (P2) and src/coordinator.stet, which keeps a
 roll in src/roll.stet and src/lineup.stet. The simulation is src/cluster.stet and src/network.stet.
 Lines are read by src/event.stet and worded by src/output.stet, and only src/main.stet does input
-and output.
+and output. It buffers answers, and writes them out before it reads, and before the work since the
+last write would pass a few milliseconds' worth. Having no clock, it goes by the estimates in
+src/work.stet, so update those if an event comes to visit more.
 
 The claims about the whole cluster are on `Cluster`, `Cluster.apply` and `Cluster.advance_roll`.
 They're written in the terms of src/rules.stet and src/roll_rules.stet (R1 to R16, R18, R19) and

@@ -282,6 +282,13 @@ pub fn Coordinator.end_roll(edit self) -> Totals? {
   totals
 }
 
+// Returns the current group, unless something stops the roll from opening tickets (R16, step 2).
+pub fn Coordinator.group_to_advance(self) -> Span? {
+  roll = try @roll
+  if not @is_up or roll.is_paused or @roster.restarting.size > 0 { return none }
+  roll.lineup.current_group()
+}
+
 // Opens the probes and then the restart that the roll needs next (R16, steps 2 and 3).
 pub fn Coordinator.open_roll_tickets(edit self) -> List<(Text, Ticket)> {
   claim roll_rules.opened_in_order(old self, result, self)
@@ -298,10 +305,7 @@ pub fn Coordinator.open_roll_tickets(edit self) -> List<(Text, Ticket)> {
 
   claim if not roll_rules.is_complete(old self) { safety.roll_is_never_idle(self) }
 
-  roll = @roll else return []
-  if not @is_up or roll.is_paused or @roster.restarting.size > 0 { return [] }
-  group = roll.lineup.current_group() else return []
-
+  group = @group_to_advance() else return []
   var opened = @probe_unchecked(group)
   if @restart_first(group) is some(restart) { opened.push(restart) }
   opened

@@ -69,6 +69,14 @@ spec fn Indexes.describe(self, entries: Map<Text, Entry>) -> Bool {
   every place: Int { @show(place, entry_at(entries, place)) }
 }
 
+fn Indexes.with_contact(self, contact: Contact) -> read Places {
+  match contact {
+    :unchecked => @unchecked
+    :pending => @pending
+    :answered => @answered
+  }
+}
+
 fn Indexes.file(edit self, place: Int, entry: Entry) {
   mark(edit @waiting, place, entry.stage == :waiting)
   mark(edit @ready, place, entry.stage == :waiting and entry.contact != :pending)
@@ -220,14 +228,16 @@ pub fn Lineup.members_with(self, group: Span, contact: Contact) -> List<Text> {
       == (@entries.get(name) is some(entry) and entry.group == group and entry.contact == contact)
   }
 
-  places = match contact {
-    :unchecked => @indexes.unchecked
-    :pending => @indexes.pending
-    :answered => @indexes.answered
-  }
-
-  places_in(places, group).map(place => @entries.key_at(place))
+  places_in(@indexes.with_contact(contact), group).map(place => @entries.key_at(place))
 }
+
+// How many of a group's members have this contact.
+pub fn Lineup.count_with(self, group: Span, contact: Contact) -> Int {
+  @indexes.with_contact(contact).iter().at_least(group.start).less_than(group.end).count()
+}
+
+// How many servers have answered, in all groups.
+pub fn Lineup.answered_count(self) -> Int { @indexes.answered.size }
 
 fn places_in(places: Places, span: Span) -> List<Int> {
   proved require places.is_valid()

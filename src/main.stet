@@ -7,6 +7,22 @@ import system
 import ./cluster { Cluster }
 import ./event { Event }
 import ./output
+import ./work { Work }
+
+// The most work that an answer waits for, which takes a few milliseconds.
+const max_work = 10_000
+
+// Answers are buffered, since a write for each would make long runs several times slower.
+type Answers { work_left: Work = max_work }
+
+fn Answers.flush(edit self) {
+  _ = Stdout.flush()  // Lost output is reported as the program exits.
+  @work_left = max_work
+}
+
+fn Answers.before_work(edit self, amount: Work) {
+  if amount < @work_left { @work_left -= amount + 1 } else { @flush() }
+}
 
 // A file on standard input, which is read to the end that it has when the program gets there.
 // `io.stdin` would stop at the size that it had at the start, even in the middle of a line.
@@ -34,9 +50,13 @@ fn Input.next_chunk(edit self) -> List<u8>? {
   if edit @file is some(file) { file.next_chunk() } else { io.read_stdin_chunk() }
 }
 
-fn respond(edit cluster: Cluster, event: Event) -> Text {
+// Tells `before_work` the size of each piece of work before doing it.
+fn handle(edit cluster: Cluster, event: Event, before_work: fn(Work)) -> Text {
+  before_work(work.of_event(cluster, event))
   reply = cluster.apply(event) catch reason { return output.refusal_text(reason) }
   var text = output.reply_text(reply, cluster)
+
+  before_work(work.of_roll_steps(cluster.coordinator))
   output.add_progress(edit text, cluster.advance_roll())
   text
 }
@@ -44,7 +64,15 @@ fn respond(edit cluster: Cluster, event: Event) -> Text {
 // Returns the exit code.
 fn run() -> u8 {
   var cluster = Cluster(), input = Input.open(), lines = streams.LineReader.new(system.no_limit)
-  while lines.next(() => input.next_chunk()) {
+  var answers = Answers {}
+  loop {
+    has_line = lines.next(() => {
+      answers.flush()  // There's no telling how long the next line will take to read.
+      input.next_chunk()
+    })
+
+    if not has_line { return 0 }
+
     // `lines.line()` would drop a CR, which makes a line bad.
     whole = lines.line_with_ending()
     line = whole.strip_suffix("\n") else whole
@@ -54,11 +82,8 @@ fn run() -> u8 {
       return 2
     }
 
-    // What's printed is flushed before the program reads again, so no answer waits for more input.
-    Console.print(respond(edit cluster, parsed))
+    Console.print(handle(edit cluster, parsed, amount => answers.before_work(amount)))
   }
-
-  0
 }
 
 fn main() -> u8 {

@@ -1634,6 +1634,10 @@ test "an answer is printed before the next line arrives" with scenarios {
   })
 }
 
+fn respond(edit cluster: Cluster, next: Event) -> Text {
+  handle(edit cluster, next, _ => {})
+}
+
 // Checks each answer and the state after it, and returns the answers without their numbers.
 fn compare_with_model(
   seed: u32,
@@ -1699,6 +1703,29 @@ test "status always lists the same restarts as show (P14)" (seed: u32) {
     status = respond(edit cluster, :status)
     listed = status.lines().filter(line => line.contains(" restart "))
     expect listed.sorted().join("\n") == shown.sorted().join("\n")
+  }
+}
+
+// How many of the roll's records were added, changed or dropped.
+fn records_changed(was: Cluster, now: Cluster) -> Int {
+  before = was.coordinator.roll else return now.coordinator.roll?.lineup.entries.size else 0
+  before.lineup.entries.count(
+    (name, entry) => now.coordinator.roll?.lineup.entries.get(name) != entry
+  )
+}
+
+test "an event's estimates cover the lines that it prints and the records that it changes" (
+  seed: u32,
+) {
+  var cluster = Cluster(), workload = Workload(seed, has_rolls: true, has_replacements: true)
+  for _ in 0..600 {
+    next = event.parse(workload.next_line(cluster))
+    was = copy cluster
+    var estimate: i128 = 0
+    text = handle(edit cluster, next, amount => { estimate += amount })
+
+    // Any event may answer, send a message for one server, and let the roll restart another.
+    expect text.lines().size <= estimate + 3 and records_changed(was, cluster) <= estimate + 2
   }
 }
 

@@ -60,6 +60,9 @@ pub fn Network.remove(edit self, message: Message) {
   _ = @in_flight.remove(message.id)
 }
 
+// How many messages are in flight.
+pub fn Network.size(self) -> Int { @in_flight.size }
+
 // Returns the messages in flight, in ascending order of id.
 pub fn Network.messages(self) -> List<Message> {
   claim every message in result { @message(message.id) == message }

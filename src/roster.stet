@@ -295,6 +295,9 @@ pub spec fn lists_open_tickets(listed: [(Text, Ticket)], members: Map<Text, Memb
     and listed.all_distinct(((server, _)) => server)
 }
 
+// How many tickets are open.
+pub fn Roster.open_count(self) -> Int { @probed.size + @restarting.size }
+
 // Returns each open ticket with its server, in ascending order of number.
 pub fn Roster.open_tickets(self) -> List<(Text, Ticket)> {
   claim lists_open_tickets(result, @members)
