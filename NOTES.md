@@ -40,9 +40,9 @@ None.
   again once its ticket closes.
 - Until a restart ticket's server is back or replaced, every other group is refused `busy`, and a
   roll waits. A server that's up but cut can't be replaced, so it has to be healed or to crash.
-- A file that shrinks has its remaining whole lines answered before the run stops. If standard input
-  was already partly read, or is open for writing too, it's read like a pipe: what's added is read,
-  but shrinking isn't noticed.
+- A file that shrinks has its remaining whole lines answered before the run stops, unless it grows
+  again first. If standard input was already partly read, or is open for writing too, it's read like
+  a pipe: what's added is read, but shrinking isn't noticed.
 - A replaced server keeps its last, which rises to the number of any restart ticket that it held
   (R18), so that a late `restart` for the old machine can't take the new one down. A real blank
   machine has to be given that number before it takes any message.

@@ -79,8 +79,8 @@ that started at 0 could be taken down by a late restart, with no ticket open.
 For a roll, under the same faults:
 - It only restarts a server when no other restart is open, and the others that have answered a fresh
   probe make up more than half of its group (P7, P12, P13). They may have crashed since they
-  answered. A probe is fresh if it was opened during the roll, and after the latest `tick`, `resume`,
-  boot of C, close of a restart and replacement in any group.
+  answered. A probe is fresh if it was opened during the roll, and after the latest `tick`,
+  `resume`, boot of C, close of a restart and replacement in any group.
 - It restarts no server twice. Unless it's halted, it ends exactly when all its servers are finished
   or skipped, with the right totals (P8).
 - A server is only finished once it has gone down for a restart that was opened during the roll,
@@ -130,9 +130,9 @@ No lookup or index in this program's code can fail, including in the reading and
 - That no line is cut short (P15). The built program reads files that grow or shrink at each point
   of a line.
 - That no answer waits noticeably for later lines (P16). With 100,000 groups, and with one group of
-  150,000, a grant has to be out within half a second when a thousand of any kind of event are queued
-  behind it. In random runs, each event's estimated work has to cover the lines that it prints and
-  the roll's records that it changes.
+  150,000, a grant has to be out within half a second when a thousand of any kind of event are
+  queued behind it. In random runs, each event's estimated work has to cover the lines that it
+  prints and the roll's records that it changes.
 - Size: the built program is run on over a million events, on 200,000 groups and on one group of
   400,001 servers. Each run takes about a second. A whole roll of 100,000 groups of three takes
   about three, whether its servers come back or are all replaced. It's also run on 100,000 small
