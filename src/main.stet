@@ -51,7 +51,7 @@ fn Input.next_chunk(edit self) -> List<u8>? {
 }
 
 // Tells `before_work` the size of each piece of work before doing it.
-fn handle(edit cluster: Cluster, event: Event, before_work: fn(Work)) -> Text {
+pub fn handle(edit cluster: Cluster, event: Event, before_work: fn(Work)) -> Text {
   before_work(work.of_event(cluster, event))
   reply = cluster.apply(event) catch reason { return output.refusal_text(reason) }
   var text = output.reply_text(reply, cluster)
