@@ -58,6 +58,8 @@ test "a CR or a byte-order mark makes a line bad" with scenarios {
   with_tool(() => {
     expect run_command("", input: each("tick\r\n", "\r\n", "\u{feff}tick\n"))
       == CommandResult { exit_code: 2, stderr: "line 1: malformed\n" }
+    expect run_command("", input: "group g a b c\nrestart a\r\nshow\n")
+      == CommandResult { exit_code: 2, stdout: "ok\n", stderr: "line 2: malformed\n" }
   })
 }
 
@@ -79,6 +81,37 @@ test "empty input prints nothing, and the last LF is optional" with scenarios {
     expect run_command("", input: "") == CommandResult {}
     expect run_command("", input: "\n\n") == CommandResult {}
     expect run_command("", input: "tick") == CommandResult { stdout: "ok\n" }
+  })
+}
+
+test "the oddest names are printed whole, and a message id may be of any size" with scenarios {
+  longest = "z".repeat(32)
+  input = """
+    group m1 m1 - {longest}
+    restart {longest}
+    deliver m9223372036854775808
+    drop m18446744073709551617
+    copy m2
+    show
+    """
+
+  stdout = """
+    ok
+    granted 1
+    send m1 C {longest} restart 1
+    refused unknown
+    refused unknown
+    refused unknown
+    C up next 2
+    m1 m1 up linked last 0 open none
+    m1 - up linked last 0 open none
+    m1 {longest} up linked last 0 open restart 1
+    m1 C {longest} restart 1
+
+    """
+
+  with_tool(() => {
+    expect run_command("", input: input) == CommandResult { stdout }
   })
 }
 

@@ -102,6 +102,41 @@ test "a replacement closes its own server's probe, and no other" with scenarios 
     """)
 }
 
+test "a replacement's last covers a restart that the dead machine never got" with scenarios {
+  expect_transcript("""
+    > group g a b c
+    ok
+    > restart a
+    granted 1
+    send m1 C a restart 1
+    > crash a
+    down
+    > replace a
+    ok
+    > show
+    C up next 2
+    g a up linked last 1 open none
+    g b up linked last 0 open none
+    g c up linked last 0 open none
+    m1 C a restart 1
+    > deliver m1
+    repeated 1
+    send m2 a C done 1
+    > deliver m2
+    ignored
+    > restart a
+    granted 2
+    send m3 C a restart 2
+    > deliver m3
+    restarting 2
+    > show
+    C up next 3
+    g a down linked last 2 open restart 2
+    g b up linked last 0 open none
+    g c up linked last 0 open none
+    """)
+}
+
 // What it does to a roll (R19, P12).
 
 test "a server that's replaced during its restart is skipped" with scenarios {

@@ -264,6 +264,71 @@ test "a roll passes over a server that's down, until it's skipped" with scenario
     """)
 }
 
+test "skipping a dead server doesn't free a roll, but skipping its fellows too does"
+    with scenarios {
+  expect_transcript("""
+    > group g a b c
+    ok
+    > group h x y z
+    ok
+    > crash c
+    down
+    > roll
+    rolling 6
+    send m1 C a probe 1
+    send m2 C b probe 2
+    send m3 C c probe 3
+    > deliver m1
+    alive 1
+    send m4 a C done 1
+    > deliver m2
+    alive 2
+    send m5 b C done 2
+    > deliver m3
+    lost
+    > deliver m4
+    closed 1
+    > deliver m5
+    closed 2
+    > skip c
+    ok
+    > status
+    rolling 0 1 5
+    open g c probe 3
+    > skip a
+    ok
+    > skip b
+    ok
+    send m6 C x probe 4
+    send m7 C y probe 5
+    send m8 C z probe 6
+    > status
+    rolling 0 3 3
+    open h x probe 4
+    open h y probe 5
+    open h z probe 6
+    > deliver m6
+    alive 4
+    send m9 x C done 4
+    > deliver m7
+    alive 5
+    send m10 y C done 5
+    > deliver m8
+    alive 6
+    send m11 z C done 6
+    > deliver m9
+    closed 4
+    > deliver m10
+    closed 5
+    > deliver m11
+    closed 6
+    send m12 C x restart 7
+    > status
+    rolling 0 3 3
+    open h x restart 7
+    """)
+}
+
 // Starting and controlling a roll (R14).
 
 test "a roll's events are refused in R14's order" with scenarios {
@@ -486,6 +551,73 @@ test "halt leaves the roll's restart open, and another roll can follow" with sce
     """)
 }
 
+test "halt forgets who had finished, so the next roll restarts them again" with scenarios {
+  expect_transcript("""
+    > group g a b c
+    ok
+    > roll
+    rolling 3
+    send m1 C a probe 1
+    send m2 C b probe 2
+    send m3 C c probe 3
+    > deliver m1
+    alive 1
+    send m4 a C done 1
+    > deliver m2
+    alive 2
+    send m5 b C done 2
+    > deliver m3
+    alive 3
+    send m6 c C done 3
+    > deliver m4
+    closed 1
+    > deliver m5
+    closed 2
+    > deliver m6
+    closed 3
+    send m7 C a restart 4
+    > deliver m7
+    restarting 4
+    > pause
+    ok
+    > boot a
+    up
+    send m8 a C done 4
+    > deliver m8
+    closed 4
+    > status
+    paused 1 0 2
+    > halt
+    ok
+    > status
+    idle
+    > roll
+    rolling 3
+    send m9 C a probe 5
+    send m10 C b probe 6
+    send m11 C c probe 7
+    > deliver m9
+    alive 5
+    send m12 a C done 5
+    > deliver m10
+    alive 6
+    send m13 b C done 6
+    > deliver m11
+    alive 7
+    send m14 c C done 7
+    > deliver m12
+    closed 5
+    > deliver m13
+    closed 6
+    > deliver m14
+    closed 7
+    send m15 C a restart 8
+    > status
+    rolling 0 0 3
+    open g a restart 8
+    """)
+}
+
 // When a server is finished (R15).
 
 test "a paused roll counts restarts by hand, but not one from before it" with scenarios {
@@ -525,6 +657,64 @@ test "a paused roll counts restarts by hand, but not one from before it" with sc
     > deliver m4
     closed 2
     rolled 1 2
+    > status
+    idle
+    """)
+}
+
+test "a skipped server stays so if it's restarted by hand, and a new group stays out"
+    with scenarios {
+  expect_transcript("""
+    > group g a b c
+    ok
+    > roll
+    rolling 3
+    send m1 C a probe 1
+    send m2 C b probe 2
+    send m3 C c probe 3
+    > pause
+    ok
+    > group h x y z
+    ok
+    > skip x
+    refused unknown
+    > deliver m1
+    alive 1
+    send m4 a C done 1
+    > deliver m2
+    alive 2
+    send m5 b C done 2
+    > deliver m3
+    alive 3
+    send m6 c C done 3
+    > deliver m4
+    closed 1
+    > deliver m5
+    closed 2
+    > deliver m6
+    closed 3
+    > skip a
+    ok
+    > restart a
+    granted 4
+    send m7 C a restart 4
+    > status
+    paused 0 1 2
+    open g a restart 4
+    > deliver m7
+    restarting 4
+    > boot a
+    up
+    send m8 a C done 4
+    > deliver m8
+    closed 4
+    > status
+    paused 0 1 2
+    > skip b
+    ok
+    > skip c
+    ok
+    rolled 0 3
     > status
     idle
     """)

@@ -174,3 +174,58 @@ test "a dropped permission is resent by a boot or a tick" with scenarios {
     refused unknown
     """)
 }
+
+test "a restart that was lost stays open through an older done and a late probe" with scenarios {
+  expect_transcript("""
+    > group g a b c d
+    ok
+    > probe a
+    probing 1
+    send m1 C a probe 1
+    > copy m1
+    ok
+    send m2 C a probe 1
+    > deliver m1
+    alive 1
+    send m3 a C done 1
+    > deliver m3
+    closed 1
+    > restart a
+    granted 2
+    send m4 C a restart 2
+    > restart b
+    refused quorum
+    > crash a
+    down
+    > deliver m4
+    lost
+    > boot a
+    up
+    send m5 a C done 1
+    > deliver m5
+    ignored
+    > tick
+    ok
+    send m6 C a restart 2
+    > deliver m6
+    restarting 2
+    > boot a
+    up
+    send m7 a C done 2
+    > deliver m2
+    ignored
+    > cut a
+    ok
+    > cut a
+    refused cut
+    > boot C
+    refused up
+    > show
+    C up next 3
+    g a up cut last 2 open restart 2
+    g b up linked last 0 open none
+    g c up linked last 0 open none
+    g d up linked last 0 open none
+    m7 a C done 2
+    """)
+}
