@@ -136,7 +136,8 @@ test "an answer is printed before the next line arrives" with scenarios {
 
 test "a long run through main prints the model's answers, up to its first bad line" (seed: u32)
     with scenarios {
-  var cluster = Cluster(), model = Model(), workload = Workload(seed), input = "", stdout = ""
+  var cluster = Cluster(), model = Model(), workload = Workload(seed, :plain)
+  var input = "", stdout = ""
   for at in 0..200 {
     line = workload.next_line(cluster)
     _ = respond(edit cluster, event.parse(line))

@@ -2,7 +2,7 @@
 // P7 to P13).
 import ./cluster { Answer, Progress, Server }
 import ./ticket { Ticket }
-import ./workload { Workload }
+import ./workload { Mix, Workload }
 
 type Watched {
   cluster: Cluster = Cluster(),
@@ -170,7 +170,7 @@ fn Watched.recover(edit self) {
 }
 
 test "random faults never break the promises, and all tickets close once they end" (seed: u32) {
-  var watched = Watched {}, workload = Workload(seed)
+  var watched = Watched {}, workload = Workload(seed, :plain)
   for _ in 0..400 {
     watched.step(event.parse(workload.next_line(watched.cluster)))
   }
@@ -188,8 +188,8 @@ fn Watched.finish_roll(edit self) {
   expect @roll is none and @cluster.coordinator.roll is none
 }
 
-fn watch_rolls(seed: u32, has_replacements: Bool = false) -> Watched {
-  var watched = Watched {}, workload = Workload(seed, true, has_replacements)
+fn watch_rolls(seed: u32, mix: Mix) -> Watched {
+  var watched = Watched {}, workload = Workload(seed, mix)
   for _ in 0..600 {
     watched.step(event.parse(workload.next_line(watched.cluster)))
   }
@@ -198,26 +198,26 @@ fn watch_rolls(seed: u32, has_replacements: Bool = false) -> Watched {
 }
 
 test "random faults never break a roll's promises, and it finishes once they end" (seed: u32) {
-  var watched = watch_rolls(seed)
+  var watched = watch_rolls(seed, :rolls)
   watched.finish_roll()
 }
 
 test "the random runs get through whole rolls" {
-  expect List.filled_by(20, seed => watch_rolls(u32(seed)).rolls_ended).sum() >= 20
+  expect List.filled_by(20, seed => watch_rolls(u32(seed), :rolls).rolls_ended).sum() >= 20
 }
 
 test "replacements among the faults break no promise, and the roll still finishes" (seed: u32) {
-  var watched = watch_rolls(seed, has_replacements: true)
+  var watched = watch_rolls(seed, :everything)
   watched.finish_roll()
 }
 
 test "the random runs replace servers as a roll restarts them, and get through whole rolls" {
-  runs = List.filled_by(20, seed => watch_rolls(u32(seed), has_replacements: true))
+  runs = List.filled_by(20, seed => watch_rolls(u32(seed), :everything))
   expect runs.sum(run => run.replaced_mid_restart) >= 20 and runs.sum(run => run.rolls_ended) >= 20
 }
 
 test "a roll finishes if no server ever boots, and each that's down is replaced" (seed: u32) {
-  var watched = watch_rolls(seed, has_replacements: true)
+  var watched = watch_rolls(seed, :everything)
   watched.step(:boot(:coordinator))
   watched.step(:control(:resume))
   watched.step(:tick)
@@ -237,7 +237,7 @@ test "a roll finishes if no server ever boots, and each that's down is replaced"
 
 // A message takes one step to arrive, so a round trip takes two.
 test "a roll finishes while ticks keep coming, further apart than a round trip" (seed: u32) {
-  var watched = watch_rolls(seed, has_replacements: true)
+  var watched = watch_rolls(seed, :everything)
   watched.step(:boot(:coordinator))
   watched.step(:control(:resume))
   for name in watched.cluster.servers.keys() {

@@ -12,7 +12,7 @@ fn records_changed(was: Cluster, now: Cluster) -> Int {
 test "an event's estimates cover the lines that it prints and the records that it changes" (
   seed: u32,
 ) {
-  var cluster = Cluster(), workload = Workload(seed, has_rolls: true, has_replacements: true)
+  var cluster = Cluster(), workload = Workload(seed, :everything)
   for _ in 0..600 {
     next = event.parse(workload.next_line(cluster))
     was = copy cluster

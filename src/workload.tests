@@ -6,19 +6,21 @@ import ./cluster { Cluster }
 const names: List<Text> = ["a", "b", "c", "d", "-", "0", "00", "m1", "none", "tick"]
   + ["z".repeat(31) + "1", "z".repeat(31) + "2"]
 
-pub type Workload { rng: random.Rng, has_rolls: Bool, has_replacements: Bool }
-
-pub fn Workload.new(
-  seed: u32,
-  has_rolls: Bool = false,
-  has_replacements: Bool = false,
-) -> Workload {
-  Workload { rng: random.new(seed), has_rolls, has_replacements }
+// What a run has besides the plain events of R1 to R13.
+pub table Mix  | has_rolls: Bool | has_replacements: Bool {
+  plain        | false           | false
+  rolls        | true            | false
+  replacements | false           | true
+  everything   | true            | true
 }
 
+pub type Workload { rng: random.Rng, mix: Mix }
+
+pub fn Workload.new(seed: u32, mix: Mix) -> Workload { Workload { rng: random.new(seed), mix } }
+
 pub fn Workload.next_line(edit self, cluster: Cluster) -> Text {
-  if @has_replacements and @rng.below(10) == 0 { return @replacement_line(cluster) }
-  if @has_rolls { @roll_line(cluster) } else { @plain_line(cluster) }
+  if @mix.has_replacements and @rng.below(10) == 0 { return @replacement_line(cluster) }
+  if @mix.has_rolls { @roll_line(cluster) } else { @plain_line(cluster) }
 }
 
 // Usually replaces a server that's down, if there is one, and sometimes kills another.
