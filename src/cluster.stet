@@ -32,7 +32,7 @@ pub type Cluster {
     }
   }
 
-  // A server that a roll takes to have answered has really received one of its fresh tickets.
+  // A server that a roll takes to have answered has really received a ticket that still counts.
   claim every name, state in @servers {
     if @coordinator.roll is some(roll) and @coordinator.has_answered(name) {
       state.last >= roll.checks_from
@@ -43,7 +43,7 @@ pub type Cluster {
   claim every pub method { safety.numbers_are_never_reused(old self, self) }
   claim every pub method { safety.lasts_never_fall(old self, self) }
   claim every pub method { safety.restarts_stay_open(old self, self) }
-  claim every pub method { safety.void_probes_stay_void(old self, self) }
+  claim every pub method { safety.checks_stay_forgotten(old self, self) }
 
 pub spec fn open_ticket_of(coordinator: Coordinator, name: Str) -> Ticket? {
   ticket_in(coordinator.roster.members, name)
@@ -124,7 +124,7 @@ pub fn Cluster.apply(edit self, event: Event) -> Reply {
   }
 
   claim if succeeds and event is :tick | :boot(:coordinator) | :control(:resume) | :replace(_) {
-    safety.earlier_probes_are_void(self)
+    safety.checks_are_forgotten(self)
   }
 
   match event {
@@ -193,12 +193,13 @@ fn Cluster.open_ticket(edit self, name: Str, kind: Kind) -> Reply {
 }
 
 fn Cluster.tick(edit self) -> Reply {
-  sent = @resend_tickets()
-  @coordinator.forget_checks()
-  Reply { answer: :ok, sent }
+  @coordinator.tick()
+  Reply { answer: :ok, sent: @resend_tickets() }
 }
 
 fn Cluster.resend_tickets(edit self) -> List<Message> {
+  claim rules.resends_open_tickets(@coordinator, result)
+
   @coordinator.tickets_to_resend().map(((name, open)) => @network.send(name, :request(open)))
 }
 

@@ -168,14 +168,21 @@ pub fn Coordinator.replace_server(edit self, server: Str) -> Ticket? {
 
 // Returns the tickets that a tick or a boot sends again, in order (R6).
 pub fn Coordinator.tickets_to_resend(self) -> List<(Text, Ticket)> {
-  claim if @is_up { succeeds } else { fails Refusal.down }
-  claim if succeeds { roster.lists_open_tickets(result, @roster.members) }
-  claim if succeeds {
-    every i in 1..result.size { result[i - 1].1.number < result[i].1.number }
-  }
+  claim roster.lists_open_tickets(result, @roster.members)
+  claim every i in 1..result.size { result[i - 1].1.number < result[i].1.number }
+
+  @roster.open_tickets()
+}
+
+// After a tick or a boot, the caller sends `tickets_to_resend` (R6, R11).
+pub fn Coordinator.tick(edit self) {
+  claim if old @is_up { succeeds } else { fails Refusal.down }
+  claim identical(self, Coordinator { ..old self, roll: @roll })
+  claim if succeeds { roll_rules.only_forgot_checks(old self, self) }
+  claim if fails { identical(self, old self) }
 
   if not @is_up { fail Refusal.down }
-  @roster.open_tickets()
+  @forget_checks()
 }
 
 pub fn Coordinator.crash(edit self) {
@@ -189,10 +196,7 @@ pub fn Coordinator.crash(edit self) {
 pub fn Coordinator.boot(edit self) {
   claim if old @is_up { fails Refusal.up } else { succeeds }
   claim identical(self, Coordinator { ..old self, is_up: true, roll: @roll })
-  claim if succeeds {
-    @roll?.is_paused == old @roll?.is_paused and roll_rules.checks_began_again(old self, self)
-  }
-
+  claim if succeeds { roll_rules.only_forgot_checks(old self, self) }
   claim if fails { identical(self, old self) }
 
   if @is_up { fail Refusal.up }
@@ -200,10 +204,10 @@ pub fn Coordinator.boot(edit self) {
   @forget_checks()
 }
 
-// Leaves no server checked, if there's a roll (R15).
-pub fn Coordinator.forget_checks(edit self) {
+// Does nothing if there's no roll.
+fn Coordinator.forget_checks(edit self) {
   claim identical(self, Coordinator { ..old self, roll: @roll })
-  claim @roll?.is_paused == old @roll?.is_paused and roll_rules.checks_began_again(old self, self)
+  claim roll_rules.only_forgot_checks(old self, self)
 
   if edit @roll is some(roll) {
     spec was = roll.lineup.entries

@@ -30,7 +30,7 @@ test "a coordinator that's down refuses everything, and forgets nothing" {
   expect coordinator.crash() fails :down
   expect coordinator.add_group("g", ["a"]) fails :down
   expect coordinator.open_ticket("nobody", each(Kind.all)) fails :down
-  expect coordinator.tickets_to_resend() fails :down
+  expect coordinator.tick() fails :down
 
   coordinator.boot()
   expect coordinator.add_group("g", ["a"]) fails :exists

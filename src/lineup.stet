@@ -183,8 +183,8 @@ pub fn Lineup.set_contact(edit self, server: Str, contact: Contact) {
   @indexes.file(place, @entries.value_at(place))
 }
 
-// Makes every server that has answered unchecked again.
-pub fn Lineup.forget_answers(edit self) {
+// The lineup's part of `Roll.forget_checks`. Every server that has answered is unchecked again.
+pub fn Lineup.forget_checks(edit self) {
   claim every name: Text { @entries.get(name) == forgotten((old @entries).get(name)) }
 
   while @indexes.answered.first()?.key is some(place) {

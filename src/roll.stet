@@ -126,7 +126,9 @@ pub fn Roll.resume(edit self, next: Number) {
   @forget_checks(next)
 }
 
-// Starts the checks again, so that no probe that has been opened counts.
+// Leaves no server checked (R15): no probe that has been opened counts, even if it's answered
+// later. The code, the claims and the tests all call this forgetting the checks. A tick, C's boot,
+// `resume`, the close of a restart and a replacement each end up here.
 pub fn Roll.forget_checks(edit self, next: Number) {
   claim @is_paused == old @is_paused and @checks_from == next
   claim every name: Text {
@@ -134,7 +136,7 @@ pub fn Roll.forget_checks(edit self, next: Number) {
   }
 
   @checks_from = next
-  @lineup.forget_answers()
+  @lineup.forget_checks()
 }
 
 // C reports every ticket that it opens or closes, whether for the roll or by hand.

@@ -23,7 +23,7 @@ pub spec fn roll_saw_open(was: Coordinator, now: Coordinator, server: Str, kind:
   }
 }
 
-// The server's ticket has closed. If it was a restart, the checks have started again (R15).
+// The server's ticket has closed. If it was a restart, the roll has forgotten its checks (R15).
 pub spec fn roll_saw_close(was: Coordinator, now: Coordinator, server: Str) -> Bool {
   closed = ticket_in(was.roster.members, server) else return false
   before = was.roll else return now.roll is none
@@ -51,8 +51,13 @@ pub spec fn roll_saw_replacement(was: Coordinator, now: Coordinator, server: Str
     }
 }
 
-// No server is checked any more, and each is at the stage that it was.
-pub spec fn checks_began_again(was: Coordinator, now: Coordinator) -> Bool {
+// What a tick or C's boot does to the roll. `resume` differs only in that it also ends the pause.
+pub spec fn only_forgot_checks(was: Coordinator, now: Coordinator) -> Bool {
+  now.roll?.is_paused == was.roll?.is_paused and forgot_checks(was, now)
+}
+
+// No server is checked any more, and each is at the stage that it was (R15).
+spec fn forgot_checks(was: Coordinator, now: Coordinator) -> Bool {
   (now.roll is none or now.roll?.checks_from == was.next) and every name: Text {
     now.stage_of(name) == was.stage_of(name) and not now.has_answered(name)
   }
@@ -102,7 +107,7 @@ pub spec fn obeyed(was: Coordinator, control: Control, now: Coordinator) -> Bool
     :pause => now.roll?.is_paused == true
       and now.roll?.checks_from == was.roll?.checks_from
       and identical(now.roll?.lineup, was.roll?.lineup)
-    :resume => now.roll?.is_paused == false and checks_began_again(was, now)
+    :resume => now.roll?.is_paused == false and forgot_checks(was, now)
     :halt => now.roll is none
   }
 }

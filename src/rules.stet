@@ -139,8 +139,7 @@ pub spec fn roll_follows(was: Cluster, happened: Event, now: Coordinator) -> Boo
   match happened {
     :roll(groups) => roll_rules.roll_began(now, groups)
     :control(control) => roll_rules.obeyed(before, control, now)
-    :tick | :boot(:coordinator) =>
-      now.roll?.is_paused == before.roll?.is_paused and roll_rules.checks_began_again(before, now)
+    :tick | :boot(:coordinator) => roll_rules.only_forgot_checks(before, now)
     :replace(name) => roll_rules.roll_saw_replacement(before, now, name)
     else => identical(now.roll, before.roll)
   }

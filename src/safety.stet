@@ -103,8 +103,8 @@ pub spec fn restarts_really_happen(was: Cluster, now: Cluster) -> Bool {
 }
 
 // If the roll's steps restart a server, it was waiting, and no other restart is open. More than
-// half of its group have no ticket, and each of those has really received one since the checks
-// began.
+// half of its group have no ticket, and each of those has really received one since the roll
+// began or last forgot its checks.
 pub spec fn roll_restarts_safely(was: Cluster, now: Cluster) -> Bool {
   members = now.coordinator.roster.members
   every name, member in members {
@@ -161,16 +161,16 @@ pub spec fn others_are_untouched(was: Cluster, replaced: Str, now: Cluster) -> B
   }
 }
 
-// Every ticket so far, and every server's last, is below the roll's first check. So only a later
-// ticket can meet `roll_restarts_safely` (P12, P13).
-pub spec fn earlier_probes_are_void(cluster: Cluster) -> Bool {
+// What `Roll.forget_checks` is for. Every ticket so far, and every server's last, is below
+// `checks_from`, so only a later ticket can meet `roll_restarts_safely` (P12, P13).
+pub spec fn checks_are_forgotten(cluster: Cluster) -> Bool {
   roll = cluster.coordinator.roll else return true
   roll.checks_from >= cluster.coordinator.next
     and every _, state in cluster.servers { state.last < roll.checks_from }
 }
 
-// A roll never counts a probe from before it began, or one that it has stopped counting.
-pub spec fn void_probes_stay_void(was: Cluster, now: Cluster) -> Bool {
+// A roll never counts a probe from before it began, or one that it has forgotten.
+pub spec fn checks_stay_forgotten(was: Cluster, now: Cluster) -> Bool {
   roll = now.coordinator.roll else return true
   roll.checks_from >= (was.coordinator.roll?.checks_from else was.coordinator.next)
 }

@@ -18,12 +18,19 @@ type WatchedRoll {
   servers: Set<Text>,  // those that weren't skipped
   is_paused: Bool = false,
   first_ticket: Int,
-  fresh_from: Int,               // the first since the start, a tick, a restart or a replacement
-  answered: Set<Text> = Set(),   // those whose answer to a fresh probe has reached C
-  asked: Set<Text> = Set(),      // those that the roll has restarted
+  checks_from: Int,  // the first ticket since the roll began or had to forget its checks
+  answered: Set<Text> = Set(),  // those whose answer to such a probe has reached C
+  asked: Set<Text> = Set(),  // those that the roll has restarted
   went_down: Set<Text> = Set(),  // for a restart
   came_back: Set<Text> = Set(),
   reported: Set<Text> = Set(),  // those whose `done` closed a restart that opened during the roll
+}
+
+// The promises ask for this after a restart's close, a replacement and a tick (P7, P12, P13). R15
+// also does after `resume` and C's boot, which is left to the model and the claims.
+fn WatchedRoll.forget_checks(edit self, next_ticket: Int) {
+  @checks_from = next_ticket
+  @answered.clear()
 }
 
 // Finds restarts by which servers went down, and not by what the cluster answered.
@@ -74,7 +81,7 @@ fn Watched.follow_roll(edit self, next: Event, answer: Answer, tickets: [(Text, 
     @roll = WatchedRoll {
       servers: Set.of(listed.keys()),
       first_ticket: next_ticket,
-      fresh_from: next_ticket,
+      checks_from: next_ticket,
     }
   }
 
@@ -83,10 +90,9 @@ fn Watched.follow_roll(edit self, next: Event, answer: Answer, tickets: [(Text, 
     (name, closed) =
       tickets.first_where(((_, open)) => open.number == number) else panic("not open")
     if closed.kind == :restart {
-      roll.fresh_from = next_ticket
-      roll.answered.clear()
+      roll.forget_checks(next_ticket)
       if number >= roll.first_ticket { roll.reported.add(name) }
-    } else if number >= roll.fresh_from and @cluster.servers[name].last == number {
+    } else if number >= roll.checks_from and @cluster.servers[name].last == number {
       roll.answered.add(name)
     }
   }
@@ -96,13 +102,9 @@ fn Watched.follow_roll(edit self, next: Event, answer: Answer, tickets: [(Text, 
     :control(:pause) => roll.is_paused = true
     :control(:resume) => roll.is_paused = false
     :control(:halt) => @roll = none
-    :tick => {
-      roll.fresh_from = next_ticket
-      roll.answered.clear()
-    }
+    :tick => roll.forget_checks(next_ticket)
     :replace(name) => {
-      roll.fresh_from = next_ticket
-      roll.answered.clear()
+      roll.forget_checks(next_ticket)
       _ = roll.went_down.swap_remove(name)  // The machine that went down never comes back.
       was_restarting = tickets.any(((holder, open)) => {
         holder == name and open.kind == :restart and open.number >= roll.first_ticket

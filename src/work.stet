@@ -14,8 +14,9 @@ pub fn of_event(cluster: Cluster, event: Event) -> Work {
     :group(_, servers) => servers.size
     :tick if not coordinator.is_up => 0
     :boot(:coordinator) if coordinator.is_up => 0
-    :tick | :boot(:coordinator) => coordinator.roster.open_count() + of_forgetting(coordinator)
-    :control(:resume) | :replace(_) => of_forgetting(coordinator)
+    :tick | :boot(:coordinator) =>
+      coordinator.roster.open_count() + of_forgetting_checks(coordinator)
+    :control(:resume) | :replace(_) => of_forgetting_checks(coordinator)
     :deliver(id) => of_delivery(cluster, id)
     :show => coordinator.roster.members.size + cluster.network.size()
     :roll(groups) => of_starting(coordinator, groups)
@@ -34,7 +35,7 @@ pub fn of_roll_steps(coordinator: Coordinator) -> Int {
   roll.lineup.count_with(group, :unchecked)
 }
 
-fn of_forgetting(coordinator: Coordinator) -> Int {
+fn of_forgetting_checks(coordinator: Coordinator) -> Int {
   roll = coordinator.roll else return 0
   roll.lineup.answered_count()
 }
@@ -44,7 +45,7 @@ fn of_delivery(cluster: Cluster, id: MessageId) -> Int {
   restarting = cluster.coordinator.roster.restarting
   if restarting.is_empty() or cluster.coordinator.roll is none { return 0 }
   message = cluster.network.find(id) catch _ { return 0 }
-  if restarting.has(message.server) { of_forgetting(cluster.coordinator) } else { 0 }
+  if restarting.has(message.server) { of_forgetting_checks(cluster.coordinator) } else { 0 }
 }
 
 fn of_starting(coordinator: Coordinator, groups: [Text]) -> Work {
