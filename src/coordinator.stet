@@ -2,7 +2,7 @@
 import ./event { Control }
 import ./lineup { Span, Stage, count_in }
 import ./refusal { Refusal }
-import ./roll { Roll, groups_stay_whole, matches_roster }
+import ./roll { Roll, matches_roster }
 import ./roll_rules
 import ./roster { Permission, Roster, restart_permission, ticket_permission }
 import ./safety
@@ -105,11 +105,7 @@ pub fn Coordinator.open_ticket(edit self, server: Str, kind: Kind) -> Ticket {
   opened = Ticket { kind, number: @next }
   @roster.open(server, opened)
   @next = @next.checked_add(1) else panic("no run reaches 2^63 tickets")
-  if edit @roll is some(roll) {
-    spec was = roll.lineup.entries
-    roll.note_opened(server, opened)
-    proof groups_stay_whole(was, roll.lineup.entries, old @roster.members, @roster.members)
-  }
+  if edit @roll is some(roll) { roll.note_opened(server, opened) }
 
   opened
 }
@@ -134,11 +130,7 @@ pub fn Coordinator.receive_done(edit self, server: Str, number: Number) -> Bool 
 
   ticket = @roster.members.get(server)?.ticket else return false
   if not @roster.close(server, number) { return false }
-  if edit @roll is some(roll) {
-    spec was = roll.lineup.entries
-    roll.note_closed(server, ticket, @next)
-    proof groups_stay_whole(was, roll.lineup.entries, old @roster.members, @roster.members)
-  }
+  if edit @roll is some(roll) { roll.note_closed(server, ticket, @next) }
 
   true
 }
@@ -157,11 +149,7 @@ pub fn Coordinator.replace_server(edit self, server: Str) -> Ticket? {
 
   held = @roster.members.get(server)?.ticket
   if held is some(ticket) { _ = @roster.close(server, ticket.number) }
-  if edit @roll is some(roll) {
-    spec was = roll.lineup.entries
-    roll.note_replaced(server, @next)
-    proof groups_stay_whole(was, roll.lineup.entries, old @roster.members, @roster.members)
-  }
+  if edit @roll is some(roll) { roll.note_replaced(server, @next) }
 
   held
 }
@@ -209,11 +197,7 @@ fn Coordinator.forget_checks(edit self) {
   claim identical(self, Coordinator { ..old self, roll: @roll })
   claim roll_rules.only_forgot_checks(old self, self)
 
-  if edit @roll is some(roll) {
-    spec was = roll.lineup.entries
-    roll.forget_checks(@next)
-    proof groups_stay_whole(was, roll.lineup.entries, @roster.members, @roster.members)
-  }
+  if edit @roll is some(roll) { roll.forget_checks(@next) }
 }
 
 // Rolls every group if none is listed. Returns the number of servers in the roll.
@@ -249,16 +233,11 @@ pub fn Coordinator.control_roll(edit self, control: Control) {
 
   if not @is_up { fail Refusal.down }
   edit roll = @roll else fail Refusal.idle
-  spec was = roll.lineup.entries
   match control {
     :skip(server) => roll.skip(server)
     :pause => roll.pause()
     :resume => roll.resume(@next)
     :halt => @roll = none
-  }
-
-  proof if @roll is some(now) {
-    groups_stay_whole(was, now.lineup.entries, @roster.members, @roster.members)
   }
 }
 

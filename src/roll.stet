@@ -19,7 +19,6 @@ pub spec fn matches_roster(entries: Map<Text, Entry>, members: Map<Text, Member>
 
 // The roll's groups are some of the roster's, and each has three or more servers.
 pub spec fn has_whole_groups(entries: Map<Text, Entry>, members: Map<Text, Member>) -> Bool {
-  opaque
   every name, entry in entries {
     members.get(name) is some(member)
       and size_of(members, member.group) >= 3
@@ -36,23 +35,6 @@ pub spec fn knows_tickets(entries: Map<Text, Entry>, members: Map<Text, Member>)
       and (entry.contact == :pending) == (member.ticket is not none)
       and if entry.stage == :restarting { member.ticket?.kind == :restart }
   }
-}
-
-pub spec fn same_groups(was: Map<Text, Entry>, now: Map<Text, Entry>) -> Bool {
-  every name: Text { now.get(name)?.group == was.get(name)?.group }
-}
-
-// The groups stay whole if no server joins or leaves one.
-pub proof fn groups_stay_whole(
-  was: Map<Text, Entry>,
-  now: Map<Text, Entry>,
-  before: Map<Text, Member>,
-  after: Map<Text, Member>,
-) {
-  require has_whole_groups(was, before) and same_groups(was, now)
-  require every name: Text { after.get(name)?.group == before.get(name)?.group }
-  require every group: Text { size_of(after, group) == size_of(before, group) }
-  claim has_whole_groups(now, after)
 }
 
 // R14's refusals of a list of groups, in the spec's own terms.
