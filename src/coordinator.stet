@@ -353,8 +353,9 @@ fn Coordinator.restart_first(edit self, group: Span) -> (Text, Ticket)? {
   (server, restart)
 }
 
-// Returns the open tickets that are restarts or belong to the current group, ascending (R17).
-pub fn Coordinator.tickets_in_the_way(self) -> List<(Text, Ticket)> {
+// Returns the open tickets that are restarts or belong to the current group, if there is one, in
+// ascending order (R17).
+pub fn Coordinator.tickets_for_status(self) -> List<(Text, Ticket)> {
   claim every server, member in @roster.members {
     if member.ticket is some(ticket) and ticket.kind == :restart { result.has((server, ticket)) }
   }
@@ -366,7 +367,14 @@ pub fn Coordinator.tickets_in_the_way(self) -> List<(Text, Ticket)> {
 
   claim every i in 1..result.size { result[i - 1].1.number < result[i].1.number }
 
-  roll = @roll else return @roster.restarts_and_probes(Set())
-  group = roll.lineup.current_group() else return @roster.restarts_and_probes(Set())
-  @roster.restarts_and_probes(Set.of(roll.lineup.members_with(group, :pending)))
+  @roster.restarts_and_probes_of(@pending_in_current_group())
+}
+
+// Returns the current group's servers that have an open ticket. With no such group, it's empty.
+fn Coordinator.pending_in_current_group(self) -> Set<Text> {
+  if @roll is some(roll) and roll.lineup.current_group() is some(group) {
+    Set.of(roll.lineup.members_with(group, :pending))
+  } else {
+    Set()
+  }
 }

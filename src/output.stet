@@ -66,7 +66,7 @@ fn status_text(coordinator: Coordinator) -> Text {
     "idle"
   }
 
-  for (name, ticket) in coordinator.tickets_in_the_way() {
+  for (name, ticket) in coordinator.tickets_for_status() {
     text.add("\nopen {coordinator.roster.members[name].group} {name} {ticket_text(ticket)}")
   }
 

@@ -303,11 +303,12 @@ pub fn Roster.open_tickets(self) -> List<(Text, Ticket)> {
   claim lists_open_tickets(result, @members)
   claim result.sorted((a, b) => a.1.number < b.1.number)
 
-  @restarts_and_probes(@probed)
+  @restarts_and_probes_of(@probed)
 }
 
-// The same, for every restart ticket, and the probes of just these servers.
-pub fn Roster.restarts_and_probes(self, servers: Set<Text>) -> List<(Text, Ticket)> {
+// Returns every open restart ticket, and the open probes of just these servers. Each comes with its
+// server, in ascending order of number.
+pub fn Roster.restarts_and_probes_of(self, servers: Set<Text>) -> List<(Text, Ticket)> {
   proved require every server in servers { ticket_in(@members, server) is not none }
   claim every (server, ticket) in result {
     ticket_in(@members, server) == ticket and (ticket.kind == :restart or servers.has(server))

@@ -21,7 +21,7 @@ pub fn of_event(cluster: Cluster, event: Event) -> Work {
     :show => coordinator.roster.members.size + cluster.network.size()
     :roll(groups) => of_starting(coordinator, groups)
     :control(:halt) => coordinator.roll?.lineup.entries.size else 0
-    :status => coordinator.roster.restarting.size + pending_in_current_group(coordinator)
+    :status => of_status(coordinator)
     :restart(_) | :probe(_) | :duplicate(_) | :drop(_) | :cut(_) | :heal(_) => 0
     :crash(_) | :boot(:server(_)) | :control(:skip(_) | :pause) => 0
   }
@@ -54,8 +54,9 @@ fn of_starting(coordinator: Coordinator, groups: [Text]) -> Work {
   groups.sum(group => i128(coordinator.roster.group_size(group)) + 1)
 }
 
-fn pending_in_current_group(coordinator: Coordinator) -> Int {
-  roll = coordinator.roll else return 0
-  group = roll.lineup.current_group() else return 0
-  roll.lineup.count_with(group, :pending)
+fn of_status(coordinator: Coordinator) -> Work {
+  restarts = coordinator.roster.restarting.size
+  roll = coordinator.roll else return restarts
+  group = roll.lineup.current_group() else return restarts
+  restarts + roll.lineup.count_with(group, :pending)
 }
