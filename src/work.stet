@@ -5,6 +5,9 @@ import ./event { Event, MessageId }
 
 // Counts the servers, tickets and messages that may be visited, beyond the few that any event
 // needs. An estimate that's too high only costs a write, but one that's too low delays an answer.
+//
+// It's an i128 because a `roll` line may list a large group any number of times. The sum of their
+// sizes isn't sure to fit an Int, and main has to prove that nothing overflows.
 pub type Work = i128 where it >= 0
 
 // The work of applying the event and wording its reply.
@@ -28,20 +31,20 @@ pub fn of_event(cluster: Cluster, event: Event) -> Work {
 }
 
 // The work of the roll's steps, once an event has been applied (R16).
-pub fn of_roll_steps(coordinator: Coordinator) -> Int {
+pub fn of_roll_steps(coordinator: Coordinator) -> Work {
   roll = coordinator.roll else return 0
   if roll.lineup.left() == 0 { return roll.lineup.entries.size }
   group = coordinator.group_to_advance() else return 0
   roll.lineup.count_with(group, :unchecked)
 }
 
-fn of_forgetting_checks(coordinator: Coordinator) -> Int {
+fn of_forgetting_checks(coordinator: Coordinator) -> Work {
   roll = coordinator.roll else return 0
   roll.lineup.answered_count()
 }
 
 // A message about a restarting server may close its ticket, which leaves no server checked.
-fn of_delivery(cluster: Cluster, id: MessageId) -> Int {
+fn of_delivery(cluster: Cluster, id: MessageId) -> Work {
   restarting = cluster.coordinator.roster.restarting
   if restarting.is_empty() or cluster.coordinator.roll is none { return 0 }
   message = cluster.network.find(id) catch _ { return 0 }
