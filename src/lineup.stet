@@ -57,7 +57,7 @@ type Indexes {
 spec fn holds(places: Places, place: Int) -> Bool { places.value_of(place) is not none }
 
 // The place is in just the indexes that its entry belongs in, and in none if it has no entry.
-spec fn Indexes.show(self, place: Int, entry: Entry?) -> Bool {
+spec fn Indexes.describe_place(self, place: Int, entry: Entry?) -> Bool {
   holds(@waiting, place) == (entry?.stage == :waiting)
     and holds(@ready, place) == (entry?.stage == :waiting and entry?.contact != :pending)
     and holds(@unchecked, place) == (entry?.contact == :unchecked)
@@ -66,7 +66,7 @@ spec fn Indexes.show(self, place: Int, entry: Entry?) -> Bool {
 }
 
 spec fn Indexes.describe(self, entries: Map<Text, Entry>) -> Bool {
-  every place: Int { @show(place, entry_at(entries, place)) }
+  every place: Int { @describe_place(place, entry_at(entries, place)) }
 }
 
 fn Indexes.with_contact(self, contact: Contact) -> read Places {
@@ -77,7 +77,8 @@ fn Indexes.with_contact(self, contact: Contact) -> read Places {
   }
 }
 
-fn Indexes.file(edit self, place: Int, entry: Entry) {
+// Puts the place in the indexes that its entry belongs in, and takes it out of the others.
+fn Indexes.update(edit self, place: Int, entry: Entry) {
   mark(edit @waiting, place, entry.stage == :waiting)
   mark(edit @ready, place, entry.stage == :waiting and entry.contact != :pending)
   mark(edit @unchecked, place, entry.contact == :unchecked)
@@ -135,7 +136,7 @@ pub fn Lineup.add_group(edit self, servers: [Text], roster: Roster) {
 
     contact: Contact = if roster.members[server].ticket is none { :unchecked } else { :pending }
     entry = Entry { group, stage: :waiting, contact }
-    @indexes.file(@entries.size, entry)
+    @indexes.update(@entries.size, entry)
     @entries[server] = entry
   }
 }
@@ -165,7 +166,7 @@ pub fn Lineup.set_stage(edit self, server: Str, stage: Stage) {
 
   place = @entries.position(server) else never
   @entries.value_at(place).stage = stage
-  @indexes.file(place, @entries.value_at(place))
+  @indexes.update(place, @entries.value_at(place))
   if stage == :finished { @finished += 1 }
   if stage == :skipped { @skipped += 1 }
 }
@@ -180,7 +181,7 @@ pub fn Lineup.set_contact(edit self, server: Str, contact: Contact) {
 
   place = @entries.position(server) else return
   @entries.value_at(place).contact = contact
-  @indexes.file(place, @entries.value_at(place))
+  @indexes.update(place, @entries.value_at(place))
 }
 
 // The lineup's part of `Roll.forget_checks`. Every server that has answered is unchecked again.

@@ -23,8 +23,8 @@ pub fn expect_transcript(transcript: Str) {
 }
 
 // Returns what main prints for one event.
-pub fn respond(edit cluster: Cluster, next: Event) -> Text {
-  handle(edit cluster, next, _ => {})
+pub fn respond(edit cluster: Cluster, event: Event) -> Text {
+  handle(edit cluster, event, _ => {})
 }
 
 test "a bad line stops the run, and empty lines count towards its number" with scenarios {

@@ -12,9 +12,9 @@ import ./server { Receipt, receipt }
 import ./ticket { Kind, Number, Ticket }
 
 // Why the event is refused, or none if it's accepted.
-pub spec fn refusal_of(was: Cluster, next: Event) -> Refusal? {
+pub spec fn refusal_of(was: Cluster, event: Event) -> Refusal? {
   is_up = was.coordinator.is_up
-  match next {
+  match event {
     :group(_, _) | :tick | :crash(:coordinator) | :replace(_) if not is_up => :down
     :group(group, names) if not is_new_group(was.coordinator.roster.members, group, names) =>
       :exists

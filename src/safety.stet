@@ -75,22 +75,23 @@ pub spec fn numbers_are_never_reused(was: Cluster, now: Cluster) -> Bool {
   }
 }
 
-// The server was down and is now up with no ticket, and no roll has counted that as finishing it.
-spec fn was_written_off(was: Cluster, now: Cluster, name: Str) -> Bool {
+// A replacement, as it shows in the state: the server was down and is now up with no ticket, and no
+// roll has counted that as finishing it.
+spec fn was_replaced(was: Cluster, now: Cluster, name: Str) -> Bool {
   was.servers.get(name)?.is_up == false
     and now.servers.get(name)?.is_up == true
     and open_ticket_of(now.coordinator, name) is none
     and (now.coordinator.stage_of(name) != :finished or was.coordinator.stage_of(name) == :finished)
 }
 
-// Unless its server is written off, a restart ticket only closes once that has gone down for it and
+// Unless its server is replaced, a restart ticket only closes once that has gone down for it and
 // come back. The server's last starts below the ticket's number, and only reaches it as the server
 // goes down.
 pub spec fn restarts_really_happen(was: Cluster, now: Cluster) -> Bool {
   every name, before in was.servers {
     if open_ticket_of(was.coordinator, name) is some(open)
         and open.kind == :restart
-        and not was_written_off(was, now, name) {
+        and not was_replaced(was, now, name) {
       if before.last < open.number and now.servers.get(name)?.last != before.last {
         now.servers.get(name) is some(after)
           and (after.last < open.number or (before.is_up and is_down_for_restart(now, name)))

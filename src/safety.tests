@@ -34,17 +34,17 @@ fn WatchedRoll.forget_checks(edit self, next_ticket: Int) {
 }
 
 // Finds restarts by which servers went down, and not by what the cluster answered.
-fn Watched.step(edit self, next: Event) {
+fn Watched.step(edit self, event: Event) {
   before = copy @cluster.servers
   tickets = @cluster.coordinator.roster.open_tickets()
-  reply = @cluster.apply(next) catch _ { return }
-  if next is :replace(name) { @check_replacement(name, before, tickets) }
-  @follow_roll(next, reply.answer, tickets)
+  reply = @cluster.apply(event) catch _ { return }
+  if event is :replace(name) { @check_replacement(name, before, tickets) }
+  @follow_roll(event, reply.answer, tickets)
   progress = @cluster.advance_roll()
   for name, was in before {
     now = @cluster.servers[name]
     if now.is_up { _ = @down_for.swap_remove(name) }
-    if was.is_up and not now.is_up and next != :crash(:server(name)) {
+    if was.is_up and not now.is_up and event != :crash(:server(name)) {
       expect not @used.has(now.last)
       @used.add(now.last)
       @down_for[name] = now.last
@@ -73,9 +73,9 @@ fn Watched.check_replacement(
 }
 
 // `tickets` are those that were open before the event.
-fn Watched.follow_roll(edit self, next: Event, answer: Answer, tickets: [(Text, Ticket)]) {
+fn Watched.follow_roll(edit self, event: Event, answer: Answer, tickets: [(Text, Ticket)]) {
   next_ticket = @cluster.coordinator.next
-  if next is :roll(groups) {
+  if event is :roll(groups) {
     members = @cluster.coordinator.roster.members
     listed = members.filter((_, member) => groups.is_empty() or groups.has(member.group))
     @roll = WatchedRoll {
@@ -97,7 +97,7 @@ fn Watched.follow_roll(edit self, next: Event, answer: Answer, tickets: [(Text, 
     }
   }
 
-  match next {
+  match event {
     :control(:skip(name)) => _ = roll.servers.swap_remove(name)
     :control(:pause) => roll.is_paused = true
     :control(:resume) => roll.is_paused = false
@@ -266,9 +266,9 @@ fn disturb(watched: Watched, length: Int) {
 
   var events = events_about(["a", "b"], watched.cluster)
   events.extend([:control(:skip("a")), :control(:skip("b")), :control(:pause), :control(:resume)])
-  for next in events {
+  for event in events {
     var after = copy watched
-    after.step(next)
+    after.step(event)
     disturb(after, length - 1)
   }
 }
@@ -298,9 +298,9 @@ fn explore(watched: Watched, length: Int) {
     events.extend([:deliver(message.id), :duplicate(message.id)])
   }
 
-  for next in events {
+  for event in events {
     var after = copy watched
-    after.step(next)
+    after.step(event)
     explore(after, length - 1)
   }
 }
@@ -356,9 +356,9 @@ fn World.search(self) -> Int {
   var seen = Set.of([@key(start)]), waiting: List<Watched> = [start], most_down = 0
   while waiting.pop() is some(watched) {
     most_down = max(most_down, watched.down_for.size)
-    for next in events_about(@active, watched.cluster) {
+    for event in events_about(@active, watched.cluster) {
       var after = copy watched
-      after.step(next)
+      after.step(event)
       if @allows(after.cluster) and seen.add(@key(after)) { waiting.push(after) }
     }
 

@@ -1,7 +1,8 @@
 // What a server does with a ticket that reaches it (R8).
 import ./ticket { Kind, Number }
 
-// The highest ticket number that a server has received, or 0 before its first.
+// No restart up to this number can take the server down. It starts at 0, and rises to each higher
+// ticket that the server receives (R8), or to the restart that it held when it was replaced (R18).
 pub type Last = Int where it >= 0
 
 pub type Reaction = ignored | restarting | repeated | alive

@@ -14,10 +14,10 @@ test "an event's estimates cover the lines that it prints and the records that i
 ) {
   var cluster = Cluster(), workload = Workload(seed, :everything)
   for _ in 0..600 {
-    next = event.parse(workload.next_line(cluster))
+    parsed = event.parse(workload.next_line(cluster))
     was = copy cluster
     var estimate: i128 = 0
-    text = handle(edit cluster, next, amount => { estimate += amount })
+    text = handle(edit cluster, parsed, amount => { estimate += amount })
 
     // Any event may answer, send a message for one server, and let the roll restart another.
     expect text.lines().size <= estimate + 3 and records_changed(was, cluster) <= estimate + 2
