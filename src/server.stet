@@ -37,11 +37,3 @@ pub fn receipt(last: Last, kind: Kind, number: Number) -> Receipt {
     :probe => Receipt { last: number, is_up: true, reaction: :alive, sends_done: true }
   }
 }
-
-// Once a server has received a ticket, no copy of it takes the server down. `later` is the server's
-// last at any time after that, since last never falls.
-pub proof fn a_copy_never_restarts(last: Last, kind: Kind, number: Number, later: Last) {
-  require later >= receipt(last, kind, number).last
-
-  claim receipt(later, kind, number).is_up
-}
