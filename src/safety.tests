@@ -1,6 +1,7 @@
 // Watches the cluster for the harm that must never happen, without using the model (P4, P5, and
 // P7 to P13).
 import ./cluster { Answer, Progress, Server }
+import ./network { Message }
 import ./ticket { Ticket }
 import ./workload { Mix, Workload }
 
@@ -155,20 +156,40 @@ fn Watched.check_tickets(self) {
   }
 }
 
+// How a server that's down comes back.
+type Revival = boot | replace
+
+fn Watched.revive(edit self, name: Str, revival: Revival) {
+  match revival {
+    :boot => @step(:boot(:server(name)))
+    :replace => @step(:replace(name))
+  }
+}
+
+// Boots C and gives it the commands, and then revives and heals every server.
+fn Watched.end_faults(edit self, commands: [Event], revival: Revival) {
+  @step(:boot(:coordinator))
+  for command in commands { @step(command) }
+  for name in @cluster.servers.keys() {
+    @revive(name, revival)
+    @step(:heal(name))
+  }
+}
+
+// If the message takes its server down, that comes back at once.
+fn Watched.deliver(edit self, message: Message, revival: Revival) {
+  @step(:deliver(message.id))
+  @revive(message.server, revival)
+}
+
+fn Watched.deliver_all(edit self, revival: Revival) {
+  while @cluster.network.messages().first() is some(message) { @deliver(message, revival) }
+}
+
 // Mends every fault, resends each ticket and delivers everything.
 fn Watched.recover(edit self) {
-  names = @cluster.servers.keys()
-  @step(:boot(:coordinator))
-  @step(:tick)
-  for name in names {
-    @step(:heal(name))
-    @step(:boot(:server(name)))
-  }
-
-  while @cluster.network.messages().first() is some(message) {
-    @step(:deliver(message.id))
-    @step(:boot(:server(message.server)))
-  }
+  @end_faults([:tick], :boot)
+  @deliver_all(:boot)
 }
 
 test "random faults never break the promises, and all tickets close once they end" (seed: u32) {
@@ -220,19 +241,8 @@ test "the random runs replace servers as a roll restarts them, and get through w
 
 test "a roll finishes if no server ever boots, and each that's down is replaced" (seed: u32) {
   var watched = watch_rolls(seed, :everything)
-  watched.step(:boot(:coordinator))
-  watched.step(:control(:resume))
-  watched.step(:tick)
-  for name in watched.cluster.servers.keys() {
-    watched.step(:replace(name))
-    watched.step(:heal(name))
-  }
-
-  while watched.cluster.network.messages().first() is some(message) {
-    watched.step(:deliver(message.id))
-    watched.step(:replace(message.server))
-  }
-
+  watched.end_faults([:control(:resume), :tick], :replace)
+  watched.deliver_all(:replace)
   expect watched.cluster.coordinator.roll is none
   expect watched.cluster.coordinator.roster.open_tickets().is_empty()
 }
@@ -240,19 +250,10 @@ test "a roll finishes if no server ever boots, and each that's down is replaced"
 // A message takes one step to arrive, so a round trip takes two.
 test "a roll finishes while ticks keep coming, further apart than a round trip" (seed: u32) {
   var watched = watch_rolls(seed, :everything)
-  watched.step(:boot(:coordinator))
-  watched.step(:control(:resume))
-  for name in watched.cluster.servers.keys() {
-    watched.step(:heal(name))
-    watched.step(:boot(:server(name)))
-  }
-
+  watched.end_faults([:control(:resume)], :boot)
   for step in 1..=300 {
     if step % 3 == 0 { watched.step(:tick) }
-    for message in watched.cluster.network.messages() {
-      watched.step(:deliver(message.id))
-      watched.step(:boot(:server(message.server)))
-    }
+    for message in watched.cluster.network.messages() { watched.deliver(message, :boot) }
   }
 
   expect watched.cluster.coordinator.roll is none
@@ -280,8 +281,7 @@ test "no two faults or commands in a row, at any point in a roll, break its prom
   watched.step(:roll([]))
   while watched.cluster.network.messages().first() is some(message) {
     disturb(watched, 2)
-    watched.step(:deliver(message.id))
-    watched.step(:boot(:server(message.server)))
+    watched.deliver(message, :boot)
   }
 
   expect watched.rolls_ended == 1
