@@ -259,19 +259,27 @@ test "a roll finishes while ticks keep coming, further apart than a round trip" 
   expect watched.cluster.coordinator.roll is none
 }
 
-// Tries every row of up to `length` faults or commands, and then lets the roll finish.
-fn disturb(watched: Watched, length: Int) {
-  var finished = copy watched
-  finished.finish_roll()
+// Tries every sequence of up to `length` events, each one of the `choices` in the state before it.
+// Calls `check` on every state, including the first.
+fn explore(watched: Watched, length: Int, choices: fn(Cluster) -> List<Event>, check: fn(Watched)) {
+  check(watched)
   if length == 0 { return }
-
-  var events = events_about(["a", "b"], watched.cluster)
-  events.extend([:control(:skip("a")), :control(:skip("b")), :control(:pause), :control(:resume)])
-  for event in events {
+  for event in choices(watched.cluster) {
     var after = copy watched
     after.step(event)
-    disturb(after, length - 1)
+    explore(after, length - 1, choices, check)
   }
+}
+
+fn faults_and_commands(cluster: Cluster) -> List<Event> {
+  var events = events_about(["a", "b"], cluster)
+  events.extend([:control(:skip("a")), :control(:skip("b")), :control(:pause), :control(:resume)])
+  events
+}
+
+fn expect_roll_to_finish(watched: Watched) {
+  var finished = copy watched
+  finished.finish_roll()
 }
 
 test "no two faults or commands in a row, at any point in a roll, break its promises" {
@@ -280,36 +288,29 @@ test "no two faults or commands in a row, at any point in a roll, break its prom
   watched.step(:group("g", each(["a", "b", "c"], ["c", "a", "d", "b", "e"])))
   watched.step(:roll([]))
   while watched.cluster.network.messages().first() is some(message) {
-    disturb(watched, 2)
+    explore(watched, 2, faults_and_commands, expect_roll_to_finish)
     watched.deliver(message, :boot)
   }
 
   expect watched.rolls_ended == 1
 }
 
-// Tries every order of the events that concern one server, up to the given length.
-fn explore(watched: Watched, length: Int) {
-  if length == 0 { return }
+// These all concern server a.
+fn repeats_delays_and_crashes(cluster: Cluster) -> List<Event> {
   var events: List<Event> = [:restart("a"), :probe("a"), :tick]
-  events.push(
-    if watched.cluster.servers["a"].is_up { :crash(:server("a")) } else { :boot(:server("a")) }
-  )
-  for message in watched.cluster.network.messages() {
+  events.push(if cluster.servers["a"].is_up { :crash(:server("a")) } else { :boot(:server("a")) })
+  for message in cluster.network.messages() {
     events.extend([:deliver(message.id), :duplicate(message.id)])
   }
 
-  for event in events {
-    var after = copy watched
-    after.step(event)
-    explore(after, length - 1)
-  }
+  events
 }
 
 test "no short order of repeats, delays and crashes breaks the promises" {
   var watched = Watched {}
   watched.step(:group("g", ["a", "b", "c"]))
   watched.step(:restart("a"))
-  explore(watched, 6)
+  explore(watched, 6, repeats_delays_and_crashes, _ => {})
 }
 
 // A small world, whose limits leave it finitely many states. Events only name the `active` servers.
