@@ -29,26 +29,12 @@ None.
 13. No answer is held back noticeably by later lines. (P16)
 
 ## Other rules
-- A server is finished when its `done` closes its restart ticket, since no probe can show that it
-  will stay up. If it then dies, it only stops the roll by leaving its group short of a quorum.
-- A granted restart is only withdrawn by replacing its server, since a copy may be in flight. It's
-  still resent and obeyed if a probe leaves its group short, so the majority is promised at the
-  moment of the grant.
-- A probe that's refused as `pending` isn't remembered. Whoever suspects the server has to probe it
-  again once its ticket closes.
-- Until a restart ticket's server is back or replaced, every other group is refused `busy`, and a
-  roll waits. A server that's up but cut can't be replaced, so it has to be healed or to crash.
-- A file that shrinks has its remaining whole lines answered before the run stops, unless it grows
-  again first. If standard input was already partly read, or is open for writing too, it's read like
-  a pipe: what's added is read, but shrinking isn't noticed.
-- A replaced server keeps its last, which rises to the number of any restart ticket that it held
-  (R18), so that a late `restart` for the old machine can't take the new one down. A real blank
-  machine has to be given that number before it takes any message.
 - A skipped or finished server stays so if it's then restarted by hand.
 - `roll` with no groups present answers `rolling 0`, and ends at once.
 - Only LF ends a line, and only a space separates fields. A CR, a tab or a byte outside ASCII is
   part of its field, so CR LF input is a bad line.
 - A space at either end of a line is bad spacing, and so is a line of only spaces.
-- If standard input can't be read, the run stops with a message and exit code 1.
+- A file that shrinks has its remaining whole lines answered before the run stops, unless it grows
+  again first.
 - If standard output can't be written, the run ends with a message and exit code 101, or quietly
   with 141 if it's a pipe that was closed.

@@ -1,156 +1,140 @@
 # Quorum-safe rolling restarts
 
-A coordinator that lets replicated servers restart without losing a group's majority, and a driver
-that simulates the servers and a faulty network. It reads events from standard input, one a line,
-and answers each at once. [SPEC.md](SPEC.md) has the events and rules, and [NOTES.md](NOTES.md)
-the decisions that it left open.
+This program works out how to restart every server of a replicated store without losing the
+majority of any group of replicas. A coordinator, called C, decides which server may restart and
+when. The servers and the network are simulated, so you decide which messages arrive, which are lost
+or repeated, and who crashes. It doesn't restart any real machine.
+
+C sends a server a numbered *ticket*, which is either a *restart* or a *probe* that asks whether
+it's alive. The ticket is open until the server's `done` reaches C, and until then C counts that
+server as unavailable. [SPEC.md](SPEC.md) has all the events, and the rules and promises that this
+page cites by number, such as R4 and P1. [NOTES.md](NOTES.md) has the few rules that it leaves out.
+
+## Running a roll
+In a *roll*, C restarts the servers one at a time, and probes the group before each restart. The
+program reads events from standard input, one a line, and answers each at once. This example rolls
+a group of three. It delivers each message in turn, and boots each server once it has gone down.
 
     stet build
-    printf '%s\n' 'group g a b c' 'restart a' 'restart b' 'deliver m1' 'boot a' 'deliver m2' | tmp/main
+    {
+      echo 'group g a b c'
+      echo 'roll'
+      printf 'deliver m%s\n' 1 2 3 4 5 6 7
+      echo 'boot a'
+      printf 'deliver m%s\n' 8 9 10 11 12 13 14 15
+      echo 'boot b'
+      printf 'deliver m%s\n' 16 17 18 19 20 21 22 23
+      echo 'boot c'
+      echo 'deliver m24'
+    } | tmp/main | grep -E 'roll|probe|restart'
 
-That prints:
+The `grep` hides the acknowledgements, which leaves these lines. The last says that three servers
+finished and none was skipped.
 
-    ok
-    granted 1
-    send m1 C a restart 1
-    refused quorum
-    restarting 1
-    up
-    send m2 a C done 1
-    closed 1
+    rolling 3
+    send m1 C a probe 1
+    send m2 C b probe 2
+    send m3 C c probe 3
+    send m7 C a restart 4
+    restarting 4
+    send m9 C a probe 5
+    send m10 C b probe 6
+    send m11 C c probe 7
+    send m15 C b restart 8
+    restarting 8
+    send m17 C a probe 9
+    send m18 C b probe 10
+    send m19 C c probe 11
+    send m23 C c restart 12
+    restarting 12
+    rolled 3 0
 
-`roll` has the coordinator do this by itself, for every group or for those listed after it. It
-restarts one server at a time, and probes the group before each. `status` shows what a roll is
-waiting for, and `skip`, `pause`, `resume` and `halt` control it. A server is finished once its
-`done` closes its restart ticket, so a roll may go on past a server that dies after reporting
-`done`.
+`roll` takes every group, or just those that you list after it. These events go with it:
+- `status` shows what the roll is waiting for, and lists every open restart even if there's no roll.
+- `skip S` leaves server S out, and `pause`, `resume` and `halt` control the whole roll.
+- `tick` resends the open tickets, and makes the roll probe again before it goes on.
+- `replace S` tells C that a blank machine has taken a dead server's place, and closes its ticket.
+- `restart S` and `probe S` open a ticket by hand, with or without a roll.
 
-`halt` doesn't withdraw a restart that has been granted. `status` lists every restart that's still
-open, with or without a roll.
+The program exits with 0 at the end of the input. It prints a message and exits with 1 if the input
+can't be read or is a file that shrinks, and with 2 for a bad line or any argument.
 
-Each `tick` voids the roll's earlier probes, even those that are answered afterwards, so a roll that
-has stalled probes again before it goes on. That leaves two limits:
-- A server can still crash just after answering.
-- A roll only advances when probes are opened and answered between one tick and the next, so **ticks
-  must be further apart than a round trip.**
+## Limits for an operator
+**A majority that C counts isn't always really up.**
+- A server that has crashed or been cut off counts as available until it's probed, and a server can
+  crash just after it answers.
+- A probe that's refused as `pending` isn't remembered, so probe again once the ticket has closed.
+- Only replacing its server withdraws a granted restart. Otherwise it's still resent and obeyed,
+  even after a `halt` or after other servers have failed.
+- A server is finished once its `done` closes its restart ticket. So a release that dies after
+  reporting `done` can take a minority of a group before the roll stops.
+- A blank machine counts as available at once, whether or not it has the group's data.
+- A real blank machine has to be given a *last* before it takes any message. That's the number of
+  the latest ticket that the old one received, or of the restart that it held (R18). Otherwise a
+  late restart could take it down with no ticket open. The proofs assume that it's given one.
 
-`replace S` tells the coordinator that a blank machine has taken a dead server's place. That closes
-the ticket that the server held. A roll skips the server if it was in the middle of its restart, and
-probes its current group afresh. The new machine's last isn't put back to 0, so that a late message
-for the old one can't take it down. NOTES.md says more.
+**A roll can stall, or repeat its work.**
+- Ticks must be further apart than a round trip, since each makes the roll forget its earlier
+  probes, even those that are answered afterwards.
+- Until a restarting server is back or replaced, a roll waits and every other group is refused
+  `busy`. A server that's up but cut off can't be replaced, so it has to be healed or to crash.
+- Skipping a dead server doesn't restore its group's quorum. The roll goes on once that server
+  answers or is replaced, or once all the group's waiting servers are skipped.
+- `halt` forgets who had finished, so the next roll restarts them again.
+- A roll probes all of a group before each restart, so its time grows with the square of the
+  group's size. Many small groups are quick: 100,000 groups of three take a few seconds.
 
-A file on standard input is read to the end that it has when the program gets there. The program
-doesn't wait for more, and a last line with no LF counts, so **use a pipe if the writer may fall
-behind.** Otherwise a half-written `restart s12` could restart s1.
-
-It exits with 0 at the end of the input, with 1 if that can't be read or is a file that shrinks, and
-with 2 for a bad line or any argument.
+**A file on standard input can end in the middle of a line.**
+- The program doesn't wait for more at the end of a file, and a last line with no LF counts. Use a
+  pipe if the writer may fall behind, or a half-written `restart s12` could restart s1.
+- Shrinking isn't noticed in an input file that was already partly read or is open for writing too,
+  so a cut line may then be obeyed.
 
 ## What's proved
-The proofs cover any events, in any order and at any size, but not how a line is read or an answer
-is printed. They allow the program to panic in place of answering. Today it only does that if a
-counter overflows, which no run reaches. Numbers such as R4 and P1 refer to SPEC.md, and a server's
-*last* is the highest ticket number that it knows of.
+These hold for any events, in any order and at any size, whatever is lost, repeated or crashed:
+- A restart is granted exactly when R4 allows it, which leaves more than half of the group with no
+  open ticket. Two groups never have restarts open at once (P1, P4).
+- Unless it crashes, a server only goes down for its open restart ticket, and only once for each.
+  That ticket stays open until the server is up again, and any ticket only closes by its own
+  server's `done` or replacement (P2 to P5).
+- A roll only restarts a server when no other restart is open, and others that make up more than
+  half of its group have answered a fresh probe. That's one from this roll, opened since the latest
+  tick, `resume`, replacement, boot of C and close of a restart (P7, P12, P13).
+- A roll restarts no server twice, and only counts one as finished once it has gone down and come
+  back. Unless it's halted, it ends exactly when all its servers are finished or skipped (P8).
+- A replacement closes its own server's ticket, and changes no other server or ticket (P10, P11).
+- Each event is refused, answered and carried out as the rules say, and a refused one changes
+  nothing. This leaves out what the next section lists.
 
-Whatever is lost, delayed, repeated, cut, crashed or replaced:
-- `restart` is granted exactly when R4 allows it, and then more than half of the group is left with
-  no open ticket (P1). At all times, fewer than half of a group hold restart tickets.
-- Open restart tickets never belong to two groups (P4).
-- A server that a restart takes down keeps that ticket open until it's up again (P4). A ticket only
-  closes when its own server's `done`, with its own number, is delivered (P3), or when that server
-  is replaced.
-- Unless it crashes, a server only goes down for its open restart ticket, and no ticket takes it
-  down twice (P2, P5).
-- No ticket number or message id is given out twice, and no server reports `done` for a number
-  above its last, which never falls.
-- `replace` leaves its server up with no ticket, and no roll waits for the old machine's restart
-  (P10). No restart that was sent to the old machine can take the new one down.
-- `replace` changes no other server and closes no other ticket (P11). In a roll, the others stay
-  waiting, restarting, finished or skipped, but their answers to earlier probes no longer count.
-
-**That doesn't mean that a majority is really up.** A server that has crashed or been cut counts as
-available until it's probed (R13), and a restart that's been granted goes ahead even if others fail
-afterwards. A blank machine counts as available at once, whether or not it has the group's data.
-REVIEWS.md has examples.
-
-**These rules assume that a new machine is given a last** (R18), as the simulated one is. A real one
-that started at 0 could be taken down by a late restart, with no ticket open.
-
-For a roll, under the same faults:
-- It only restarts a server when no other restart is open, and the others that have answered a fresh
-  probe make up more than half of its group (P7, P12, P13). They may have crashed since they
-  answered. A probe is fresh if it was opened during the roll, and after the latest `tick`,
-  `resume`, boot of C, close of a restart and replacement in any group.
-- It restarts no server twice. Unless it's halted, it ends exactly when all its servers are finished
-  or skipped, with the right totals (P8).
-- A server is only finished once it has gone down for a restart that was opened during the roll,
-  come back and reported `done` (P8). It may have crashed again since. If it's replaced while that
-  restart is open, it counts as skipped.
-- It opens no ticket while C is down, it's paused or a restart is open. Its tickets are only for its
-  own servers, and it closes none.
-- While C is up, a roll that isn't paused always has an open ticket to wait for.
-
-It's only tested that a roll takes its servers in order, restarts each as soon as it may, and
-finishes (P9).
-
-Each event follows R1 to R15, R18 and R19, before the roll takes its steps:
-- It's refused exactly when the rules say so, for their first reason, and then changes nothing.
-- Otherwise its answer, the messages that it sends, and the new state of C, the servers and the
-  network are those of the rules, and nothing else changes. For instance, a `group` adds just its
-  servers, in order, and a `tick` or C's boot resends exactly the open tickets, ascending. For a
-  roll, this covers which servers it has and how far each has got, but not their order.
-
-The tickets that `status` is given to print are open and in ascending order, and include every
-restart (P14). With no roll, they include no probe.
-
-The permission, receipt and closing functions also meet P1, P2 and P3 for any input.
-
-No lookup or index in this program's code can fail, including in the reading and the wording.
+The proofs allow the program to panic in place of answering. No lookup or index in its code can
+fail, and today it only panics if a counter overflows, which no run reaches.
 
 ## What's only tested
-- Reading lines, wording replies, printing `show`, and main's loop and exit codes. The parser is
-  compared with a plain one on every short line of some good and bad fields, and each good line has
-  to be read as the event that it spells. Random runs are compared with a separate model's text
-  after every event, and as a whole through main (P6). That model also checks the proofs' reading of
-  the rules.
-- The order in which a roll takes its groups and servers, exactly which it probes, how soon it
-  restarts one, what `status` prints, and that main takes the roll's steps after each accepted
-  event. Random runs with rolls, and with replacements, are compared with the model too, and
-  `status` has to print the same restarts as `show`.
-- That a roll finishes once the faults end (P9). This is tried after random runs, and after any two
-  faults or commands in a row at each point of a roll of three or of five servers, where the events
-  that name a server name one of two. These runs include replacements, and watch P7, P8 and P10 to
-  P13 too. A roll also has to finish if no server ever boots, and each that's down is replaced, and
-  if ticks keep coming, one and a half round trips apart.
-- That all tickets close once the faults end. This is tried after random runs with every kind of
-  fault, and from every state of three small worlds: one server with three tickets and three
-  messages in flight, and two servers, of one group or of two, with two of each. The worlds have
-  drops, copies, ticks, cuts, replacements, and crashes of the servers and C. These runs watch P4
-  and P5 too.
-- That no line is cut short (P15). The built program reads files that grow or shrink at each point
-  of a line.
-- That no answer waits noticeably for later lines (P16). With 100,000 groups, and with one group of
-  150,000, a grant has to be out within half a second when a thousand of any kind of event are
-  queued behind it. In random runs, each event's estimated work has to cover the lines that it
-  prints and the roll's records that it changes.
-- Size: the built program is run on over a million events, on 200,000 groups and on one group of
-  400,001 servers. Each run takes about a second. A whole roll of 100,000 groups of three takes
-  about three, whether its servers come back or are all replaced. It's also run on 100,000 small
-  rolls, and on rolls of one group of 200,000 in which every server is probed and then skipped or
-  replaced. A whole roll of such a group is out of reach, since R16 probes all of a group before
-  each restart.
+- Reading lines, wording answers, and main's loop and exit codes are only tested. That includes what
+  `show` and `status` print, though it's proved that `status` is given every open restart (P14).
+- So are the order in which a roll takes its servers, exactly which it probes, how soon it restarts
+  one, and that it takes its steps after each accepted event. Random runs compare these and the
+  printed answers with a separate model of the spec (P6).
+- That a roll finishes and all tickets close once the faults end (P9) is tested on random runs, and
+  by trying every order of faults in some small cases.
+- That no line is cut short (P15) and no answer is held back (P16) is tested on the built program,
+  as are inputs of over a million events. Nothing is proved about time or memory.
 
-Nothing is proved about time or memory.
+## Working on the code
+To check a change, run `stet test --thorough --scripts` and then `stet prove --thorough`. Test
+first, since the proof of a wrong edit can search for minutes before it fails.
 
-## The code
-The core is src/roster.stet (P1, P3), src/server.stet (P2) and src/coordinator.stet, which keeps a
-roll in src/roll.stet and src/lineup.stet. The simulation is src/cluster.stet and src/network.stet.
-Lines are read by src/event.stet and worded by src/output.stet, and only src/main.stet does input
-and output. It buffers answers, and writes them out before it reads, and before the work since the
-last write would pass a few milliseconds' worth. Having no clock, it goes by the estimates in
-src/work.stet, so update those if an event comes to visit more.
+| In src/ | What's there |
+|-|-|
+| coordinator, roster, roll, lineup | C, its groups and tickets (P1, P3), and its roll |
+| cluster, server, network | The simulation, and how a server takes a ticket (P2) |
+| event, output | Reading a line, and wording an answer |
+| main, with its parts input and answers | The loop, and all input and output |
+| work | Estimates for when to write out answers. Update them if an event comes to do more |
+| rules, roll_rules, safety | The rules and the harms, as terms for the claims |
+| transcripts/ | Sample sessions, grouped by the rules that they test |
+| model.tests, agreement.tests | The model, and the comparison with it |
+| safety.tests | The watcher, which looks for harm without using the model |
+| workload.tests | The random runs that the tests share |
 
-The claims about the whole cluster are on `Cluster`, `Cluster.apply` and `Cluster.advance_roll`.
-They're written in the terms of src/rules.stet and src/roll_rules.stet (R1 to R16, R18, R19) and
-src/safety.stet (P4, P5, P7 to P12), which are never built. If an edit to an event is wrong, its
-proof can search for minutes before it fails, so run `stet test` first.
+Any other .tests file tests the module of its name, and the scripts in test/ run the built program.

@@ -88,7 +88,8 @@ class Tickets:
         yield f"deliver m{reply}", f"closed {number}", *chain(*then)
 
 
-def whole_roll():
+def whole_roll(end_restart, totals):
+    """`end_restart` gives the steps that end each restart, the last of which prints `then`."""
     groups = [[f"a{n}", f"b{n}", f"c{n}"] for n in range(100_000)]
     tickets = Tickets()
     for n, group in enumerate(groups):
@@ -100,12 +101,22 @@ def whole_roll():
         yield from tickets.answer(a)
         yield from tickets.answer(b)
         yield from tickets.answer(c, tickets.send("restart", [server]))
-        number = tickets.open[server][1]
-        yield "status", f"rolling {at} 0 {300_000 - at}", f"open g{at // 3} {server} restart {number}"
         if at == 299_999:
-            yield from tickets.answer(server, ["rolled 300000 0"])
+            then = [f"rolled {totals}"]
         else:
-            yield from tickets.answer(server, tickets.send("probe", groups[(at + 1) // 3]))
+            then = tickets.send("probe", groups[(at + 1) // 3])
+        yield from end_restart(tickets, at, server, then)
+
+
+def come_back(tickets, at, server, then):
+    number = tickets.open[server][1]
+    yield "status", f"rolling {at} 0 {300_000 - at}", f"open g{at // 3} {server} restart {number}"
+    yield from tickets.answer(server, then)
+
+
+def die_and_be_replaced(_tickets, _at, server, then):
+    yield f"crash {server}", "down"  # Its restart stays in flight.
+    yield f"replace {server}", "ok", *then
 
 
 def roll_of_one_large_group():
@@ -139,26 +150,6 @@ def many_small_rolls():
         yield "halt", "ok"
 
 
-def roll_of_replacements():
-    """Every server dies in its restart."""
-    groups = [[f"a{n}", f"b{n}", f"c{n}"] for n in range(100_000)]
-    tickets = Tickets()
-    for n, group in enumerate(groups):
-        yield f"group g{n} " + " ".join(group), "ok"
-    yield "roll", "rolling 300000", *tickets.send("probe", groups[0])
-    for at in range(300_000):
-        a, b, c = group = groups[at // 3]
-        server = group[at % 3]
-        yield from tickets.answer(a)
-        yield from tickets.answer(b)
-        yield from tickets.answer(c, tickets.send("restart", [server]))
-        yield f"crash {server}", "down"  # Its restart stays in flight.
-        if at == 299_999:
-            yield f"replace {server}", "ok", "rolled 0 300000"
-        else:
-            yield f"replace {server}", "ok", *tickets.send("probe", groups[(at + 1) // 3])
-
-
 def replacements_in_one_large_group():
     """Each closes one of the roll's probes, and the roll opens another."""
     servers = [f"s{n}" for n in range(COUNT)]
@@ -172,8 +163,8 @@ def replacements_in_one_large_group():
 
 check("one large group", one_large_group())
 check("many groups", many_groups())
-check("a whole roll", whole_roll())
+check("a whole roll", whole_roll(come_back, totals="300000 0"))
 check("a roll of one large group", roll_of_one_large_group())
 check("many small rolls", many_small_rolls())
-check("a roll of replacements", roll_of_replacements())
+check("a roll of replacements", whole_roll(die_and_be_replaced, totals="0 300000"))
 check("replacements in one large group", replacements_in_one_large_group())
